@@ -1,0 +1,81 @@
+// Puts lessons into periods. A date here is an index into the list of period counts.
+
+pub type PeriodCount = Int where 0 <= it <= 12
+pub type Length = Int where 1 <= it <= 2
+
+// Where a lesson begins. Periods are counted from 1 on each date.
+pub data Position { date: Int, first_period: Int }
+
+// Returns the positions of the lessons that are placed, which are always the first ones: item i is
+// lesson i's, and the lessons past the end of the result are unplaced.
+pub fn place(periods: [PeriodCount], lengths: [Length]) -> List<Position> {
+  claim result.size <= lengths.size
+
+  // P2: a lesson lies within one date's periods, and after the previous lesson.
+  claim every i, position in result {
+    fits(periods, lengths[i], position.date, position.first_period)
+      and follows_previous(result, lengths, i, position.date, position.first_period)
+  }
+
+  // P3: no earlier position would have done.
+  claim every i, position in result {
+    every date: Int, first: Int {
+      if fits(periods, lengths[i], date, first)
+          and follows_previous(result, lengths, i, date, first) {
+        date > position.date or (date == position.date and first >= position.first_period)
+      }
+    }
+  }
+
+  // P3: placing stops only at a lesson that has no position.
+  claim if result.size < lengths.size {
+    every date: Int, first: Int {
+      not (fits(periods, lengths[result.size], date, first)
+        and follows_previous(result, lengths, result.size, date, first))
+    }
+  }
+
+  // No period is booked twice, even by lessons that are far apart in the list.
+  claim every later in 0..result.size {
+    every earlier in 0..later {
+      result[earlier].date != result[later].date
+        or result[earlier].first_period + lengths[earlier] <= result[later].first_period
+    }
+  }
+
+  claim never panics
+  claim terminates
+
+  var positions = List<Position>(), date = 0, taken = 0
+  for length in lengths {
+    while date < periods.size and taken + length > periods[date] {
+      date += 1
+      taken = 0
+    }
+
+    if date == periods.size { break }
+    positions.push(Position { date, first_period: taken + 1 })
+    taken += length
+  }
+
+  positions
+}
+
+// Whether the date has `length` consecutive periods that begin with period `first`.
+spec fn fits(periods: [PeriodCount], length: Int, date: Int, first: Int) -> Bool {
+  0 <= date < periods.size and 1 <= first and first + length - 1 <= periods[date]
+}
+
+// Whether this period comes after the end of the lesson before `lesson`, if there is one.
+spec fn follows_previous(
+  positions: [Position],
+  lengths: [Length],
+  lesson: Int,
+  date: Int,
+  period: Int,
+) -> Bool {
+  if lesson == 0 { return true }
+  previous = positions[lesson - 1]
+  date > previous.date
+    or (date == previous.date and period >= previous.first_period + lengths[lesson - 1])
+}
