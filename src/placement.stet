@@ -6,6 +6,8 @@ pub type Length = Int where 1 <= it <= 2
 // Where a lesson begins. Periods are counted from 1 on each date.
 pub data Position { date: Int, first_period: Int }
 
+pub fn Position.last_period(self, length: Length) -> Int { @first_period + length - 1 }
+
 // Returns the positions of the lessons that are placed, which are always the first ones: item i is
 // lesson i's, and the lessons past the end of the result are unplaced.
 pub fn place(periods: [PeriodCount], lengths: [Length]) -> List<Position> {
@@ -78,4 +80,19 @@ spec fn follows_previous(
   previous = positions[lesson - 1]
   date > previous.date
     or (date == previous.date and period >= previous.first_period + lengths[lesson - 1])
+}
+
+pub data Totals { used: Int, skipped: Int, free: Int }
+
+// Counts the periods that are occupied, those left empty before the last lesson, and those after
+// it. `positions` is what `place` returned for these periods and lengths.
+pub fn totals(periods: [PeriodCount], lengths: [Length], positions: [Position]) -> Totals {
+  used = lengths[..positions.size].sum()
+  last = positions.last() else return Totals { used, skipped: 0, free: periods.sum() }
+  last_period = last.last_period(lengths[positions.size - 1])
+  Totals {
+    used,
+    skipped: periods[..last.date].sum() + last_period - used,
+    free: periods[last.date..].sum() - last_period,
+  }
 }
