@@ -1,0 +1,104 @@
+const header = "start 2025-09-01\nend 2025-09-05\nrotation 1 2\n"
+
+fn title_in(line: Str) -> Text { parse(header + line).lessons[0].title }
+
+test "lines come in any order, among comments and blanks" {
+  plan = parse(
+    " # term\r\nlesson 02 Lab\n\t\nsnow 2025-09-02\t2025-09-03 \r\nend  2199-12-31\n"
+      + "\trotation 0 012\t3\nholiday 2025-09-04\nlesson 1 Lab\nstart 1900-01-01"
+  )
+  expect "{plan.term.first} {plan.term.last}" == "1900-01-01 2199-12-31"
+  expect plan.rotation == [0, 12, 3]
+  expect plan.holidays.map(range => "{range.first} {range.last}") == ["2025-09-04 2025-09-04"]
+  expect plan.snow.map(range => "{range.first} {range.last}") == ["2025-09-02 2025-09-03"]
+  expect plan.lessons == [Lesson { length: 2, title: "Lab" }, Lesson { length: 1, title: "Lab" }]
+}
+
+test "a title loses only the blanks at its ends, and its line ending" {
+  expect title_in("lesson\t1 \t Cell \t walls # 2 \t\r\n") == "Cell \t walls # 2"
+  expect title_in("lesson 1 \u{a0}Été\u{c}\n") == "\u{a0}Été\u{c}"
+  expect title_in("lesson 1 A\rB\r\r\n") == "A\rB\r"
+  expect title_in("lesson 1 A\r") == "A\r"
+}
+
+test "a number may have any count of leading zeros" {
+  zeros = "0".repeat(100)
+  expect parse(header + "lesson {zeros}2 A").lessons[0].length == 2
+}
+
+test "a rotation has up to 30 days" {
+  dates = "start 2025-09-01\nend 2025-09-01\n"
+  expect parse(dates + "rotation" + " 12".repeat(30)).rotation.size == 30
+  expect parse(dates + "rotation" + " 12".repeat(31)) fails :malformed_line(3)
+}
+
+test "an unknown keyword is malformed" {
+  line = each("begin 2025-09-01", "Start 2025-09-01", "lesson1 A", "\u{feff}# note", "\u{c}", "\r")
+  expect parse(line) fails :malformed_line(1)
+}
+
+test "a wrong field count is malformed" {
+  line = each(
+    "start",
+    "end",
+    "rotation",
+    "holiday",
+    "snow",
+    "lesson",
+    "lesson 1 \t",
+    "start 2025-09-01 2025-09-02",
+    "end 2025-09-01 # note",
+    "snow 2025-09-01 2025-09-02 2025-09-03",
+  )
+  expect parse(line) fails :malformed_line(1)
+}
+
+test "a bad number is malformed" {
+  number = each("13", "-0", "+1", "1.0", "1_0", "a", "١", "18446744073709551617")
+  expect parse("rotation 1 {number}") fails :malformed_line(1)
+  expect parse("lesson {number} A") fails :malformed_line(1)
+  expect parse(each("lesson 0 A", "lesson 3 A")) fails :malformed_line(1)
+}
+
+test "a bad date is malformed" {
+  date = each(
+    "1899-12-31",
+    "2200-01-01",
+    "1900-02-29",
+    "2100-02-29",
+    "2025-04-31",
+    "2025-00-01",
+    "2025-13-01",
+    "2025-09-00",
+    "2025-9-1",
+    "2025-+9-01",
+    "02025-09-01",
+    "2025/09/01",
+    "20250901",
+  )
+  before = each("start", "end", "holiday", "snow", "snow 1900-01-01")
+  expect parse("{before} {date}") fails :malformed_line(1)
+}
+
+test "a backward range is malformed" {
+  expect parse(each("holiday", "snow") + " 2025-09-02 2025-09-01") fails :malformed_line(1)
+}
+
+test "a second start, end or rotation is malformed, even if it's the same" {
+  line = each("start 2025-09-01", "end 2025-09-05", "rotation 1 2")
+  expect parse(header + line) fails :malformed_line(4)
+}
+
+test "invalid UTF-8 is malformed, even in a comment" {
+  before = each("# ", "lesson 1 ")
+  expect parse(concat([header, before, [0xff]])) fails :malformed_line(4)
+  expect parse(concat([header, before, [0xed, 0xa0, 0x80]])) fails :malformed_line(4)
+}
+
+test "the first problem wins, and every line is counted" {
+  expect parse(concat(["\n# note\r\n\nnonsense\n", [0xff]])) fails :malformed_line(4)
+  expect parse("") fails :missing_start
+  expect parse("start 2025-09-05") fails :missing_end
+  expect parse("start 2025-09-05\nend 2025-09-04") fails :missing_rotation
+  expect parse("start 2025-09-05\nend 2025-09-04\nrotation 1") fails :end_before_start
+}
