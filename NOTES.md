@@ -4,7 +4,7 @@
 - Should a byte-order mark at the start of the input be skipped? Some editors write one, but the spec
   trims only spaces and tabs. For now it's part of the first field, so line 1 is malformed.
 - What should happen if standard input can't be read, or standard output can't be written? The spec
-  has no code for that. For now it's one line on standard error and exit 5.
+  has no code for that. For now it's one line on standard error and exit 5, even for a closed pipe.
 
 ## Rules that must always hold
 1. A holiday pauses the rotation, and a snow day uses up its turn (P1).
@@ -24,4 +24,3 @@
 - A `#` starts a comment only at the start of a line, so a title may hold one.
 - A date has exactly ten characters. The leading zeros that a number may have don't extend to it.
 - The limit on years also holds for a holiday or snow date that's outside the term.
-- A closed output pipe ends the program quietly, with 141.

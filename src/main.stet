@@ -1,8 +1,26 @@
 // Dates one class's lessons on a rotating timetable. SPEC.md describes the input and the output.
 import io
+import ./calendar
+import ./plan { Problem }
+
+fn report_problem(problem: Problem) -> u8 {
+  match problem {
+    :malformed_line(number) => io.report(2, "malformed line {number}")
+    :missing_start => io.report(3, "missing start")
+    :missing_end => io.report(3, "missing end")
+    :missing_rotation => io.report(3, "missing rotation")
+    :end_before_start => io.report(4, "end before start")
+  }
+}
 
 fn main() -> u8 {
   if not Env.args().is_empty() { return io.report(1, "usage") }
+
+  input = io.read_stdin() catch e { return io.report(5, "can't read the input: {e}") }
+  parsed = plan.parse(input) catch problem { return report_problem(problem) }
+  io.write_stdout(calendar.report(parsed)) catch e {
+    return io.report(5, "the output is incomplete: {e}")
+  }
 
   0
 }

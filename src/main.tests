@@ -11,3 +11,79 @@ test "any argument is refused, whatever the input" with scenarios {
   usage = CommandResult { exit_code: 1, stderr: "usage\n" }
   expect_run("nonsense\n", usage, each("term.txt", "--help", "--", "-", "''", "a b"))
 }
+
+fn expect_failure(input: [u8], exit_code: Int, message: Str) {
+  expect_run(input, CommandResult { exit_code, stderr: "{message}\n" })
+}
+
+test "lessons follow the rotation" with scenarios {
+  input = "start 2025-09-01\nend 2025-09-05\nrotation 1 2\nlesson 1 Intro\nlesson 2 Lab\n"
+    + "lesson 1 Review\n"
+  stdout = "2025-09-01 D1 1-1 Intro\n2025-09-02 D2 1-2 Lab\n2025-09-03 D1 1-1 Review\n"
+    + "used 4 skipped 0 free 3\n"
+  expect_run(input, CommandResult { stdout })
+}
+
+test "a holiday pauses the rotation" with scenarios {
+  input = "start 2025-09-01\nend 2025-09-05\nrotation 1 2\nholiday 2025-09-02\n"
+    + "lesson 1 Intro\nlesson 2 Lab\nlesson 1 Review\n"
+  stdout = "2025-09-01 D1 1-1 Intro\n2025-09-03 D2 1-2 Lab\n2025-09-04 D1 1-1 Review\n"
+    + "used 4 skipped 0 free 2\n"
+  expect_run(input, CommandResult { stdout })
+}
+
+test "a snow day uses up its turn" with scenarios {
+  input = "start 2025-09-01\nend 2025-09-05\nrotation 1 2\nsnow 2025-09-02\n"
+    + "lesson 1 Intro\nlesson 2 Lab\nlesson 1 Review\n"
+  stdout = "2025-09-01 D1 1-1 Intro\n2025-09-04 D2 1-2 Lab\n2025-09-05 D1 1-1 Review\n"
+    + "used 4 skipped 1 free 0\n"
+  expect_run(input, CommandResult { stdout })
+}
+
+test "a holiday beats snow, and snow on a weekend changes nothing" with scenarios {
+  input = "start 2025-09-05\nend 2025-09-10\nrotation 1 1 1\nholiday 2025-09-08\n"
+    + "snow 2025-09-06 2025-09-08\nlesson 1 Cell walls\nlesson 1 Quiz\n"
+  stdout = "2025-09-05 D1 1-1 Cell walls\n2025-09-09 D2 1-1 Quiz\nused 2 skipped 0 free 1\n"
+  expect_run(input, CommandResult { stdout })
+}
+
+test "a lesson that fits nowhere leaves the later ones unplaced" with scenarios {
+  input = "start 2025-09-01\nend 2025-09-03\nrotation 1\nlesson 1 A\nlesson 2 B\n" + "lesson 1 C\n"
+  stdout = "2025-09-01 D1 1-1 A\nunplaced B\nunplaced C\nused 1 skipped 0 free 2\n"
+  expect_run(input, CommandResult { stdout })
+}
+
+test "a leap day takes a turn" with scenarios {
+  input =
+    "start 2024-02-28\nend 2024-03-01\nrotation 3 0\nlesson 2 A\nlesson 2 B\n" + "lesson 1 C\n"
+  stdout =
+    "2024-02-28 D1 1-2 A\n2024-03-01 D1 1-2 B\n2024-03-01 D1 3-3 C\n" + "used 5 skipped 1 free 0\n"
+  expect_run(input, CommandResult { stdout })
+}
+
+test "with no lessons, only the totals print" with scenarios {
+  input = "# no lessons yet\r\n\r\n  rotation  2\r\nend 2025-09-07\r\nstart 2025-09-01"
+  stdout = "used 0 skipped 0 free 10\n"
+  expect_run(input, CommandResult { stdout })
+}
+
+test "a missing rotation exits with 3" with scenarios {
+  expect_failure("start 2025-09-01\nend 2025-09-05\nlesson 1 A\n", 3, "missing rotation")
+}
+
+test "a date that doesn't exist exits with 2" with scenarios {
+  expect_failure("# spring\nstart 2025-02-29\nend 2025-03-07\nrotation 1\n", 2, "malformed line 2")
+}
+
+test "too many periods exit with 2" with scenarios {
+  expect_failure("start 2025-09-01\nend 2025-09-05\nrotation 1 13\n", 2, "malformed line 3")
+}
+
+test "an end before the start exits with 4" with scenarios {
+  expect_failure("start 2025-09-05\nend 2025-09-01\nrotation 1\n", 4, "end before start")
+}
+
+test "a missing start or end exits with 3" with scenarios {
+  (input, message) = each(("", "missing start"), ("start 2025-09-01\n", "missing end"))
+  expect_failure(input, 3, message)
+}
