@@ -1,0 +1,30 @@
+#!/bin/sh
+# Runs the built program, $PROGRAM, on the longest term, with many lines and a very long one.
+set -eu
+
+# The term has 78,267 weekdays. Snow takes the first, and the others hold six double lessons each.
+awk 'BEGIN {
+  print "start 1900-01-01\nend 2199-12-31\nsnow 1900-01-01"
+  printf "rotation"
+  for (i = 0; i < 30; i++) printf " 12"
+  print ""
+  for (i = 1; i <= 1000000; i++) print "lesson 2 Topic " i
+}' | "$PROGRAM" > out
+cat > expected <<'END'
+1900-01-02 D2 1-2 Topic 1
+2199-12-31 D27 11-12 Topic 469596
+unplaced Topic 469597
+used 939192 skipped 0 free 0
+END
+sed -n '1p; 469596,469597p; 1000001,$p' out | diff expected -
+
+# Walking through each of these ranges would take minutes. They leave only the term's two ends.
+awk 'BEGIN {
+  print "start 1900-01-01\nend 2199-12-31\nrotation 1 2\nlesson 2 Last"
+  for (i = 0; i < 500000; i++) print "holiday 1900-01-02 2199-12-30\nsnow 1900-01-02 2199-12-30"
+}' | "$PROGRAM" > out
+printf '2199-12-31 D2 1-2 Last\nused 2 skipped 1 free 0\n' | diff - out
+
+title() { head -c 20000000 /dev/zero | tr '\0' x; }
+{ printf 'start 2025-09-01\nend 2025-09-01\nrotation 1\nlesson 1 '; title; } | "$PROGRAM" > out
+{ printf '2025-09-01 D1 1-1 '; title; printf '\nused 1 skipped 0 free 0\n'; } | cmp - out
