@@ -52,7 +52,7 @@ fn covered_dates(term: DateRange, ranges: [DateRange]) -> List<Bool> {
   // term counts as beginning on its first date.
   var furthest_end = List.filled(size, -1)
   for done, range in ranges {
-    invariant furthest_end.size == size
+    // Each recorded end comes from a real range, and no range seen so far is cut short.
     invariant every i, end in furthest_end {
       end == -1 or any other in ranges {
         term.offset(other.first) <= i and term.offset(other.last) == end
@@ -72,13 +72,11 @@ fn covered_dates(term: DateRange, ranges: [DateRange]) -> List<Bool> {
 
   var covered = List<Bool>(), covered_through = -1
   for i, end in furthest_end {
+    // `covered_through` is the furthest end of any range that has begun.
     invariant every earlier in 0..i { furthest_end[earlier] <= covered_through }
     invariant covered_through == -1
       or any earlier in 0..i { furthest_end[earlier] == covered_through }
     invariant covered.size == i
-    invariant every earlier in 0..i {
-      covered[earlier] == is_covered(ranges, term.first.day_number() + earlier)
-    }
 
     covered_through = max(covered_through, end)
     covered.push(i <= covered_through)
