@@ -1,4 +1,5 @@
 // Puts lessons into periods. A date here is an index into the list of period counts.
+part proofs/placement
 
 pub type PeriodCount = Int where 0 <= it <= 12
 pub type Length = Int where 1 <= it <= 2
@@ -87,12 +88,65 @@ pub data Totals { used: Int, skipped: Int, free: Int }
 // Counts the periods that are occupied, those left empty before the last lesson, and those after
 // it. `positions` is what `place` returned for these periods and lengths.
 pub fn totals(periods: [PeriodCount], lengths: [Length], positions: [Position]) -> Totals {
+  proved require is_placement(periods, lengths, positions)
+
+  // R8, counted one period at a time.
+  claim result.used
+    == count_periods(periods, (date, period) => is_occupied(lengths, positions, date, period))
+  claim result.skipped
+    == count_periods(periods, (date, period) => is_skipped(lengths, positions, date, period))
+  claim result.free
+    == count_periods(periods, (date, period) => is_free(lengths, positions, date, period))
+
+  // P4: no period is lost or counted twice.
+  claim result.used + result.skipped + result.free == periods.sum()
+
+  proof count_occupied(periods, lengths, positions)
   used = lengths[..positions.size].sum()
   last = positions.last() else return Totals { used, skipped: 0, free: periods.sum() }
   last_period = last.last_period(lengths[positions.size - 1])
+  proof count_empty(periods, lengths, positions, last.date, last_period)
   Totals {
     used,
     skipped: periods[..last.date].sum() + last_period - used,
     free: periods[last.date..].sum() - last_period,
+  }
+}
+
+// Whether these are positions for the first lessons that keep to P2.
+pub spec fn is_placement(periods: [PeriodCount], lengths: [Length], positions: [Position]) -> Bool {
+  positions.size <= lengths.size and every i, position in positions {
+    fits(periods, lengths[i], position.date, position.first_period)
+      and follows_previous(positions, lengths, i, position.date, position.first_period)
+  }
+}
+
+// How many periods pass the test, which takes a date and a period's number.
+pub spec fn count_periods(periods: [PeriodCount], passes: fn(Int, Int) -> Bool) -> Int {
+  range_list(0, periods.size)
+    .sum(date => range_list(1, periods[date] + 1).count(period => passes(date, period)))
+}
+
+pub spec fn is_occupied(lengths: [Length], positions: [Position], date: Int, period: Int) -> Bool {
+  any i, position in positions {
+    i < lengths.size
+      and position.date == date
+      and position.first_period <= period < position.first_period + lengths[i]
+  }
+}
+
+pub spec fn is_skipped(lengths: [Length], positions: [Position], date: Int, period: Int) -> Bool {
+  not is_occupied(lengths, positions, date, period) and has_later_lesson(positions, date, period)
+}
+
+pub spec fn is_free(lengths: [Length], positions: [Position], date: Int, period: Int) -> Bool {
+  not is_occupied(lengths, positions, date, period)
+    and not has_later_lesson(positions, date, period)
+}
+
+// Whether some lesson begins after this period.
+spec fn has_later_lesson(positions: [Position], date: Int, period: Int) -> Bool {
+  any position in positions {
+    position.date > date or (position.date == date and position.first_period > period)
   }
 }

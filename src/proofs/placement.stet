@@ -1,0 +1,137 @@
+// Why the sums in `totals` are the counts that R8 asks for.
+part of placement
+
+spec fn is_up_to(date: Int, period: Int, end_date: Int, end_period: Int) -> Bool {
+  date < end_date or (date == end_date and period <= end_period)
+}
+
+// If two tests share out the periods that pass a third, their counts add up to its count.
+proof fn counts_add_up(
+  periods: [PeriodCount],
+  whole: fn(Int, Int) -> Bool,
+  one: fn(Int, Int) -> Bool,
+  other: fn(Int, Int) -> Bool,
+) {
+  require every date in 0..periods.size {
+    every period in 1..=periods[date] {
+      Int(whole(date, period)) == Int(one(date, period)) + Int(other(date, period))
+    }
+  }
+
+  claim count_periods(periods, whole) == count_periods(periods, one) + count_periods(periods, other)
+}
+
+proof fn count_between(size: Int, after: Int, through: Int) {
+  require 0 <= after <= through, size >= 0
+  claim range_list(1, size + 1).count(period => after < period <= through)
+    == min(through, size) - min(after, size)
+
+  if size > 0 { count_between(size - 1, after, through) }
+}
+
+proof fn count_run(periods: [PeriodCount], on_date: Int, after: Int, through: Int) {
+  require 0 <= on_date < periods.size, 0 <= after <= through <= periods[on_date]
+  claim count_periods(periods, (date, period) => date == on_date and after < period <= through)
+    == through - after
+
+  count_between(periods[on_date], after, through)
+  sum_differs_at(
+    range_list(0, periods.size),
+    on_date,
+    date => range_list(1, periods[date] + 1)
+      .count(period => date == on_date and after < period <= through),
+    _ => 0,
+  )
+}
+
+proof fn count_up_to(periods: [PeriodCount], end_date: Int, end_period: Int) {
+  require 0 <= end_date < periods.size, 0 <= end_period <= periods[end_date]
+  claim count_periods(periods, (date, period) => is_up_to(date, period, end_date, end_period))
+    == periods[..end_date].sum() + end_period
+
+  previous_size = periods.get(end_date - 1) else 0
+  if end_date > 0 { count_up_to(periods, end_date - 1, previous_size) }
+  count_run(periods, end_date, 0, end_period)
+  counts_add_up(
+    periods,
+    (date, period) => is_up_to(date, period, end_date, end_period),
+    (date, period) => is_up_to(date, period, end_date - 1, previous_size),
+    (date, period) => date == end_date and 0 < period <= end_period,
+  )
+}
+
+proof fn lessons_are_in_order(
+  periods: [PeriodCount],
+  lengths: [Length],
+  positions: [Position],
+  later: Int,
+) {
+  require is_placement(periods, lengths, positions), 0 <= later < positions.size
+  claim every i in 0..later {
+    is_up_to(
+      positions[i].date,
+      positions[i].first_period + lengths[i],
+      positions[later].date,
+      positions[later].first_period,
+    )
+  }
+
+  if later > 0 { lessons_are_in_order(periods, lengths, positions, later - 1) }
+}
+
+// Each lesson adds a run of periods that no earlier one has.
+proof fn count_occupied(periods: [PeriodCount], lengths: [Length], positions: [Position]) {
+  require is_placement(periods, lengths, positions)
+  claim count_periods(periods, (date, period) => is_occupied(lengths, positions, date, period))
+    == lengths[..positions.size].sum()
+
+  if positions.last() is some(last) {
+    earlier = positions[..positions.size - 1]
+    after = last.first_period - 1
+    through = after + lengths[earlier.size]
+    count_occupied(periods, lengths, earlier)
+    lessons_are_in_order(periods, lengths, positions, earlier.size)
+    count_run(periods, last.date, after, through)
+    counts_add_up(
+      periods,
+      (date, period) => is_occupied(lengths, positions, date, period),
+      (date, period) => is_occupied(lengths, earlier, date, period),
+      (date, period) => date == last.date and after < period <= through,
+    )
+  }
+}
+
+// The periods up to the last lesson's end are occupied or skipped, and the rest are free.
+proof fn count_empty(
+  periods: [PeriodCount],
+  lengths: [Length],
+  positions: [Position],
+  end_date: Int,
+  end_period: Int,
+) {
+  require is_placement(periods, lengths, positions)
+  require positions.last() is some(last)
+    and end_date == last.date
+    and end_period == last.first_period + lengths[positions.size - 1] - 1
+  claim count_periods(periods, (date, period) => is_skipped(lengths, positions, date, period))
+    == periods[..end_date].sum() + end_period - lengths[..positions.size].sum()
+  claim count_periods(periods, (date, period) => is_free(lengths, positions, date, period))
+    == periods[end_date..].sum() - end_period
+
+  lessons_are_in_order(periods, lengths, positions, positions.size - 1)
+  count_occupied(periods, lengths, positions)
+  count_up_to(periods, end_date, end_period)
+  prove count_periods(periods, (_, _) => true) == periods.sum()
+  counts_add_up(
+    periods,
+    (date, period) => is_up_to(date, period, end_date, end_period),
+    (date, period) => is_occupied(lengths, positions, date, period),
+    (date, period) => is_skipped(lengths, positions, date, period),
+  )
+  counts_add_up(
+    periods,
+    (_, _) => true,
+    (date, period) => is_up_to(date, period, end_date, end_period),
+    (date, period) => is_free(lengths, positions, date, period),
+  )
+}
