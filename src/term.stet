@@ -98,6 +98,6 @@ pub spec fn is_weekday(day: Int) -> Bool {
   (day - time.epoch_day(Date { year: 1900, month: 1, day: 1 })).floor_mod(7) < 5
 }
 
-spec fn is_covered(ranges: [DateRange], day: Int) -> Bool {
+pub spec fn is_covered(ranges: [DateRange], day: Int) -> Bool {
   any range in ranges { range.first.day_number() <= day <= range.last.day_number() }
 }
