@@ -1,6 +1,8 @@
 // Applies the rules to a plan, and writes out the calendar.
+part proofs/calendar
+
 import time { Date }
-import ./placement { PeriodCount }
+import ./placement { PeriodCount, Position, Totals }
 import ./plan { Plan }
 import ./term
 import ./turns
@@ -15,6 +17,12 @@ fn list_turns(plan: Plan) -> List<Turn> {
   // R3 and R4: the turns go round the rotation, and have their day's periods unless it snows.
   claim follows_rotation(plan, result)
 
+  // A date has periods only if the school is open, and no date comes round twice.
+  claim every turn in result { turn.periods == 0 or is_school_open(plan, turn.date) }
+  claim every later in 0..result.size {
+    every earlier in 0..later { result[earlier].date < result[later].date }
+  }
+
   weekdays = term.weekdays(plan.term, plan.holidays, plan.snow)
   marks = weekdays.map(weekday => weekday.mark)
   days = turns.rotation_days(marks, plan.rotation.size)
@@ -28,6 +36,8 @@ fn list_turns(plan: Plan) -> List<Turn> {
     found.push(Turn { date: weekday.date, rotation_day, periods })
   }
 
+  proof turn_days_rise(plan)
+  prove every i, turn in found { time.epoch_day(turn.date) == turn_days(plan)[i] }
   found
 }
 
@@ -43,17 +53,62 @@ spec fn follows_rotation(plan: Plan, dates: [Turn]) -> Bool {
   }
 }
 
-// Returns a line for each lesson, and then one for the totals.
-pub fn report(plan: Plan) -> Text {
+// A position's date is an index into `dates`. The lessons past the last position are unplaced.
+data Schedule { dates: List<Turn>, positions: List<Position>, totals: Totals }
+
+fn make_schedule(plan: Plan) -> Schedule {
+  // The plan's lessons are placed in the plan's turns, so P2, P3 and R8 hold of the whole calendar.
+  spec available = list_turns(plan).map(turn => turn.periods)
+  spec wanted = plan.lessons.map(lesson => lesson.length)
+  claim result.dates == list_turns(plan)
+  claim result.positions == placement.place(available, wanted)
+  claim result.totals == placement.totals(available, wanted, result.positions)
+
+  // No lesson is on a weekend, a holiday, a snow day or a date outside the term.
+  claim every position in result.positions {
+    is_school_open(plan, result.dates[position.date].date)
+  }
+
+  // No lesson is in a period that its rotation day doesn't give the class.
+  claim every i, position in result.positions {
+    rotation_day = result.dates[position.date].rotation_day
+    1 <= position.first_period
+      and position.first_period + plan.lessons[i].length - 1 <= plan.rotation[rotation_day - 1]
+  }
+
+  // By the calendar, each lesson is over before any later one begins.
+  claim every later in 0..result.positions.size {
+    every earlier in 0..later {
+      first = result.positions[earlier]
+      second = result.positions[later]
+      result.dates[first.date].date < result.dates[second.date].date
+        or (first.date == second.date
+          and first.first_period + plan.lessons[earlier].length <= second.first_period)
+    }
+  }
+
   dates = list_turns(plan)
   periods = dates.map(turn => turn.periods)
   lengths = plan.lessons.map(lesson => lesson.length)
   positions = placement.place(periods, lengths)
+  totals = placement.totals(periods, lengths, positions)
+  Schedule { dates, positions, totals }
+}
 
+spec fn is_school_open(plan: Plan, date: Date) -> Bool {
+  plan.term.first <= date <= plan.term.last
+    and time.weekday_of(date) <= 5
+    and (every range in plan.holidays { date < range.first or range.last < date })
+    and (every range in plan.snow { date < range.first or range.last < date })
+}
+
+// Returns a line for each lesson, and then one for the totals.
+pub fn report(plan: Plan) -> Text {
+  schedule = make_schedule(plan)
   var output = ""
   for i, lesson in plan.lessons {
-    if positions.get(i) is some(position) {
-      turn = dates[position.date]
+    if schedule.positions.get(i) is some(position) {
+      turn = schedule.dates[position.date]
       span = "{position.first_period}-{position.last_period(lesson.length)}"
       output.add("{turn.date} D{turn.rotation_day} {span} {lesson.title}\n")
     } else {
@@ -61,7 +116,7 @@ pub fn report(plan: Plan) -> Text {
     }
   }
 
-  totals = placement.totals(periods, lengths, positions)
+  totals = schedule.totals
   output.add("used {totals.used} skipped {totals.skipped} free {totals.free}\n")
   output
 }
