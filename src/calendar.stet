@@ -87,6 +87,9 @@ fn make_schedule(plan: Plan) -> Schedule {
     }
   }
 
+  claim never panics
+  claim terminates
+
   dates = list_turns(plan)
   periods = dates.map(turn => turn.periods)
   lengths = plan.lessons.map(lesson => lesson.length)
@@ -104,9 +107,19 @@ spec fn is_school_open(plan: Plan, date: Date) -> Bool {
 
 // Returns a line for each lesson, and then one for the totals.
 pub fn report(plan: Plan) -> Text {
+  // Every lesson is printed once, in order and with its title, and the text says what was
+  // scheduled.
+  spec scheduled = make_schedule(plan)
+  claim result.bytes
+    == range_list(0, plan.lessons.size).flat_map(i => lesson_line(plan, scheduled, i))
+      + totals_line(scheduled.totals)
+
   schedule = make_schedule(plan)
   var output = ""
   for i, lesson in plan.lessons {
+    // The lines so far are right. Without this, the proof takes a long search.
+    invariant output.bytes == range_list(0, i).flat_map(done => lesson_line(plan, scheduled, done))
+
     if schedule.positions.get(i) is some(position) {
       turn = schedule.dates[position.date]
       span = "{position.first_period}-{position.last_period(lesson.length)}"
@@ -119,4 +132,32 @@ pub fn report(plan: Plan) -> Text {
   totals = schedule.totals
   output.add("used {totals.used} skipped {totals.skipped} free {totals.free}\n")
   output
+}
+
+spec fn lesson_line(plan: Plan, schedule: Schedule, i: Int) -> [u8] {
+  lesson = plan.lessons[i]
+  if i >= schedule.positions.size { return "unplaced ".bytes + lesson.title.bytes + "\n" }
+
+  first = schedule.positions[i].first_period
+  turn = schedule.dates[schedule.positions[i].date]
+  time.date_text(turn.date)
+    + " D"
+    + signed_decimal(turn.rotation_day)
+    + " "
+    + signed_decimal(first)
+    + "-"
+    + signed_decimal(first + lesson.length - 1)
+    + " "
+    + lesson.title.bytes
+    + "\n"
+}
+
+spec fn totals_line(totals: Totals) -> [u8] {
+  "used ".bytes
+    + signed_decimal(totals.used)
+    + " skipped "
+    + signed_decimal(totals.skipped)
+    + " free "
+    + signed_decimal(totals.free)
+    + "\n"
 }

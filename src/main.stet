@@ -14,6 +14,16 @@ fn report_problem(problem: Problem) -> u8 {
 }
 
 fn main() -> u8 {
+  // A run that succeeds has printed the calendar for its input, and nothing else.
+  claim if result == 0 {
+    any io.read_stdin(_) returned bytes {
+      plan.parse(bytes) returns accepted and io.printed() == calendar.report(accepted).bytes
+    }
+  }
+
+  // A refusal prints no part of a calendar.
+  claim if 1 <= result <= 4 { io.printed() == "".bytes }
+
   if not Env.args().is_empty() { return io.report(1, "usage") }
 
   input = io.read_stdin() catch e { return io.report(5, "can't read the input: {e}") }
