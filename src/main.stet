@@ -24,6 +24,19 @@ fn main() -> u8 {
   // A refusal prints no part of a calendar.
   claim if 1 <= result <= 4 { io.printed() == "".bytes }
 
+  // The exit code is the problem's, and a plan without one fails only if its output is lost.
+  claim every io.read_stdin(_) returned bytes {
+    if plan.parse(bytes) fails problem {
+      result == match problem {
+        :malformed_line(_) => 2
+        :missing_start | :missing_end | :missing_rotation => 3
+        :end_before_start => 4
+      }
+    } else {
+      result == if io.write_stdout failed { 5 } else { 0 }
+    }
+  }
+
   if not Env.args().is_empty() { return io.report(1, "usage") }
 
   input = io.read_stdin() catch e { return io.report(5, "can't read the input: {e}") }

@@ -37,9 +37,52 @@ type Entry =
 
 // Fails with the first Problem that applies, in the order that Problem lists them.
 pub fn parse(input: [u8]) -> Plan {
+  // These claims take what each line says from `parse_line`, whose grammar is only tested.
+  spec entries = input.line_list().map(line => parse_line(line))
+  spec is_well_formed = every i in 0..entries.size { not is_malformed(entries, i) }
+  spec has_start = not starts(entries).is_empty()
+  spec has_end = not ends(entries).is_empty()
+  spec has_rotation = not rotations(entries).is_empty()
+
+  // A malformed line beats every other problem, and the first one is named.
+  claim (fails :malformed_line(_)) == not is_well_formed
+  claim if fails :malformed_line(number) {
+    1 <= number <= entries.size
+      and is_malformed(entries, number - 1)
+      and every i in 0..number - 1 { not is_malformed(entries, i) }
+  }
+
+  claim (fails :missing_start) == (is_well_formed and not has_start)
+  claim (fails :missing_end) == (is_well_formed and has_start and not has_end)
+  claim (fails :missing_rotation) == (is_well_formed and has_start and has_end and not has_rotation)
+  claim (fails :end_before_start)
+    == (is_well_formed
+      and has_start
+      and has_end
+      and has_rotation
+      and ends(entries)[0] < starts(entries)[0])
+
+  // The plan has all that the lines say, in their order, and nothing else.
+  claim if succeeds {
+    starts(entries) == [result.term.first]
+      and ends(entries) == [result.term.last]
+      and rotations(entries) == [result.rotation]
+      and holiday_ranges(entries) == result.holidays
+      and snow_ranges(entries) == result.snow
+      and listed_lessons(entries) == result.lessons
+  }
+
   var start: Date? = none, end: Date? = none, rotation: Rotation? = none
   var holidays = List<DateRange>(), snow = List<DateRange>(), lessons = List<Lesson>()
   for index, line in input.lines() {
+    invariant every i in 0..index { not is_malformed(entries, i) }
+    invariant starts(entries[..index]) == if start is some(date) { [date] } else { [] }
+    invariant ends(entries[..index]) == if end is some(date) { [date] } else { [] }
+    invariant rotations(entries[..index]) == if rotation is some(counts) { [counts] } else { [] }
+    invariant holiday_ranges(entries[..index]) == holidays
+    invariant snow_ranges(entries[..index]) == snow
+    invariant listed_lessons(entries[..index]) == lessons
+
     malformed = Problem.malformed_line(index + 1)
     entry = parse_line(line) else fail malformed
     match take entry {
@@ -61,8 +104,46 @@ pub fn parse(input: [u8]) -> Plan {
   Plan { term: dates, rotation: counts, holidays, snow, lessons }
 }
 
+// Whether this line can't be read, or is a second start, end or rotation.
+spec fn is_malformed(entries: [Entry?], index: Int) -> Bool {
+  entry = entries[index] else return true
+  match entry {
+    :start(_) => not starts(entries[..index]).is_empty()
+    :end(_) => not ends(entries[..index]).is_empty()
+    :rotation(_) => not rotations(entries[..index]).is_empty()
+    :ignored | :holiday(_) | :snow(_) | :lesson(_) => false
+  }
+}
+
+spec fn starts(entries: [Entry?]) -> List<Date> {
+  entries.filter_map(entry => if entry is some(:start(date)) { some(date) } else { none })
+}
+
+spec fn ends(entries: [Entry?]) -> List<Date> {
+  entries.filter_map(entry => if entry is some(:end(date)) { some(date) } else { none })
+}
+
+spec fn rotations(entries: [Entry?]) -> List<Rotation> {
+  entries.filter_map(entry => if entry is some(:rotation(counts)) { some(counts) } else { none })
+}
+
+spec fn holiday_ranges(entries: [Entry?]) -> List<DateRange> {
+  entries.filter_map(entry => if entry is some(:holiday(range)) { some(range) } else { none })
+}
+
+spec fn snow_ranges(entries: [Entry?]) -> List<DateRange> {
+  entries.filter_map(entry => if entry is some(:snow(range)) { some(range) } else { none })
+}
+
+spec fn listed_lessons(entries: [Entry?]) -> List<Lesson> {
+  entries.filter_map(entry => if entry is some(:lesson(lesson)) { some(lesson) } else { none })
+}
+
 // This and the other parsers below return none for malformed text.
 fn parse_line(line: [u8]) -> Entry? {
+  claim never panics
+  claim terminates
+
   text = (try line.utf8()).trim_chars(blanks)
   if text.is_empty() or text.starts_with("#") { return :ignored }
 
