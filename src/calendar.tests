@@ -58,14 +58,3 @@ test "every date from 1900 to 2199 is a turn exactly when the model says so" {
   expect found.map(turn => "{turn.date}")
     == dates.filter(date => date.is_weekday).map(date => date.text)
 }
-
-// Changes one byte of a valid plan, or cuts it short there.
-test "a damaged plan is refused, or gives a whole calendar" (position: u16, new_byte: u8?) {
-  valid = "start 2025-09-01\r\nend 2025-09-30\nrotation 1 2 0\n# Été\nholiday 2025-09-02\n"
-    + "snow 2025-09-04 2025-09-09\nlesson 2 Lab work\n"
-  var input = copy valid.bytes
-  index = Int(position) % input.size
-  if new_byte is some(byte) { input[index] = byte } else { input.truncate(index) }
-  parsed = plan.parse(input) catch _ { return }
-  expect report(parsed).count("\n") == parsed.lessons.size + 1
-}

@@ -1,5 +1,6 @@
 // These tests run the real main on a simulated machine.
 import server/scenarios { CommandResult, run_command }
+import ./model_reader
 
 fn expect_run(input: [u8], expected: CommandResult, arguments: Str = "") {
   scenarios.run(main, autostart: false, () => {
@@ -86,4 +87,46 @@ test "an end before the start exits with 4" with scenarios {
 test "a missing start or end exits with 3" with scenarios {
   (input, message) = each(("", "missing start"), ("start 2025-09-01\n", "missing end"))
   expect_failure(input, 3, message)
+}
+
+// Each input has to get the model's exit code, calendar and message.
+fn expect_agreement(inputs: [List<u8>]) {
+  scenarios.run(main, autostart: false, () => {
+    for input in inputs {
+      shown = input.utf8_lossy()  // So that a failure says which input it was.
+      expect (shown, run_command("", input: input)) == (shown, model_reader.expected_run(input))
+    }
+  })
+}
+
+const valid_plan: Text =
+  "start 2025-09-01\r\nend 2025-09-30\nrotation 1 2 0\n# Été\nholiday 2025-09-02\n"
+    + "snow 2025-09-04 2025-09-09\nlesson 2 Lab work\n"
+
+type Damage = change(u8) | insert(u8) | remove | cut_short
+
+fn damaged_plan(index: Int, damage: Damage) -> List<u8> {
+  var input = copy valid_plan.bytes
+  match damage {
+    :change(byte) => input[index] = byte
+    :insert(byte) => input.insert(index, byte)
+    :remove => input.remove_range(index, index + 1)
+    :cut_short => input.truncate(index)
+  }
+
+  input
+}
+
+test "a damaged plan gets the model's calendar or refusal" (position: u16, damage: Damage)
+    with scenarios {
+  expect_agreement([damaged_plan(Int(position) % valid_plan.size, damage)])
+}
+
+// Drawn bytes are seldom the ones that mean something in a plan.
+test "a likely slip at any position gets the model's calendar or refusal" with scenarios {
+  var damages: List<Damage> = [:remove, :cut_short]
+  for byte in concat([" \t\r\n#-+0123A", [0xff]]) { damages += [:change(byte), :insert(byte)] }
+  for damage in damages {
+    expect_agreement(List.filled_by(valid_plan.size, index => damaged_plan(index, damage)))
+  }
 }
