@@ -1,5 +1,7 @@
 // These tests run the real main on a simulated machine.
+import random
 import server/scenarios { CommandResult, run_command }
+import ./drawn_plans
 import ./model_reader
 
 fn expect_run(input: [u8], expected: CommandResult, arguments: Str = "") {
@@ -128,5 +130,32 @@ test "a likely slip at any position gets the model's calendar or refusal" with s
   for byte in concat([" \t\r\n#-+0123A", [0xff]]) { damages += [:change(byte), :insert(byte)] }
   for damage in damages {
     expect_agreement(List.filled_by(valid_plan.size, index => damaged_plan(index, damage)))
+  }
+}
+
+fn drawn_inputs(seed: u32, count: Size) -> List<List<u8>> {
+  var rng = random.new(seed)
+  List.filled_by(count, _ => drawn_plans.draw_input(edit rng))
+}
+
+test "a drawn plan gets the model's calendar or refusal" (seed: u32) with scenarios {
+  expect_agreement(drawn_inputs(seed, 20))
+}
+
+test "drawn plans reach every outcome, and agree with the model on each" with scenarios {
+  inputs = drawn_inputs(1, 3000)
+  expect_agreement(inputs)
+
+  runs = inputs.map(input => model_reader.expected_run(input))
+  for message in ["missing start", "missing end", "missing rotation", "end before start"] {
+    expect runs.any(run => run.stderr == "{message}\n")
+  }
+
+  for number in 1..=12 {
+    expect runs.any(run => run.stderr == "malformed line {number}\n")
+  }
+
+  for part in [" D1 ", " D2 ", "unplaced "] {
+    expect runs.count(run => run.stdout.contains(part)) >= 50
   }
 }
