@@ -1,3 +1,5 @@
+import ./model
+
 const header = "start 2025-09-01\nend 2025-09-05\nrotation 1 2\n"
 
 fn title_in(line: Str) -> Text { parse(header + line).lessons[0].title }
@@ -78,6 +80,21 @@ test "a bad date is malformed" {
   )
   before = each("start", "end", "holiday", "snow", "snow 1900-01-01")
   expect parse("{before} {date}") fails :malformed_line(1)
+}
+
+test "each month from 1900 to 2199 has just its own days, and no other month has any" {
+  for year in 1899..=2200 {
+    for month in 0..=13 {
+      for day in [0, 1, 28, 29, 30, 31, 32] {
+        text = "{year}-{month.zero_pad(2)}-{day.zero_pad(2)}"
+        if 1900 <= year <= 2199 and 1 <= month <= 12 and 1 <= day <= model.month_size(year, month) {
+          expect parse(header + "snow {text}").snow.map(range => "{range.first}") == [text]
+        } else {
+          expect parse(header + "snow {text}") fails :malformed_line(4)
+        }
+      }
+    }
+  }
 }
 
 test "a backward range is malformed" {
