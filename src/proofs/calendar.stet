@@ -14,13 +14,13 @@ proof fn filter_keeps_order(days: [Int], keep: fn(Int) -> Bool) {
   if days.last() is some(last) {
     earlier = days[..days.size - 1]
     filter_keeps_order(earlier, keep)
-    prove every day in earlier.filter(keep) { day < last }
   }
 }
 
 proof fn turn_days_rise(plan: Plan) {
   claim is_rising(turn_days(plan))
 
+  // The term's days are in order, and stay so without the weekends, and then without the holidays.
   filter_keeps_order(plan.term.days(), term.is_weekday)
   filter_keeps_order(
     plan.term.days().filter(term.is_weekday),

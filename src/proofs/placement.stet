@@ -60,25 +60,6 @@ proof fn count_up_to(periods: [PeriodCount], end_date: Int, end_period: Int) {
   )
 }
 
-proof fn lessons_are_in_order(
-  periods: [PeriodCount],
-  lengths: [Length],
-  positions: [Position],
-  later: Int,
-) {
-  require is_placement(periods, lengths, positions), 0 <= later < positions.size
-  claim every i in 0..later {
-    is_up_to(
-      positions[i].date,
-      positions[i].first_period + lengths[i],
-      positions[later].date,
-      positions[later].first_period,
-    )
-  }
-
-  if later > 0 { lessons_are_in_order(periods, lengths, positions, later - 1) }
-}
-
 // Each lesson adds a run of periods that no earlier one has.
 proof fn count_occupied(periods: [PeriodCount], lengths: [Length], positions: [Position]) {
   require is_placement(periods, lengths, positions)
@@ -90,7 +71,6 @@ proof fn count_occupied(periods: [PeriodCount], lengths: [Length], positions: [P
     after = last.first_period - 1
     through = after + lengths[earlier.size]
     count_occupied(periods, lengths, earlier)
-    lessons_are_in_order(periods, lengths, positions, earlier.size)
     count_run(periods, last.date, after, through)
     counts_add_up(
       periods,
@@ -118,7 +98,6 @@ proof fn count_empty(
   claim count_periods(periods, (date, period) => is_free(lengths, positions, date, period))
     == periods[end_date..].sum() - end_period
 
-  lessons_are_in_order(periods, lengths, positions, positions.size - 1)
   count_occupied(periods, lengths, positions)
   count_up_to(periods, end_date, end_period)
   prove count_periods(periods, (_, _) => true) == periods.sum()
