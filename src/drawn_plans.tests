@@ -10,7 +10,7 @@ const dates: List<Text> = [
 ]
 
 // Fields that are just inside a rule or just outside it, or that belong somewhere else.
-const odd_fields: List<Text> = [
+pub const odd_fields: List<Text> = [
   "start",
   "end",
   "rotation",

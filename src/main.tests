@@ -159,3 +159,17 @@ test "drawn plans reach every outcome, and agree with the model on each" with sc
     expect runs.count(run => run.stdout.contains(part)) >= 50
   }
 }
+
+// Drawn plans can miss one pairing, such as a misspelled keyword on a line that's otherwise right.
+test "any odd field in any place gets the model's calendar or refusal" with scenarios {
+  lines = valid_plan.lines().map(line => line.words().map(word => "{word}"))
+  for at, fields in lines {
+    for field in 0..fields.size {
+      expect_agreement(drawn_plans.odd_fields.map(odd => {
+        var changed = copy lines
+        changed[at][field] = odd
+        changed.map(line => line.join(" ")).join("\n").into_bytes()
+      }))
+    }
+  }
+}
