@@ -28,22 +28,41 @@ It exits with 0 even if lessons are unplaced, 1 for an argument, 2 for a malform
 missing line, 4 if the term ends before it starts, and 5 if it can't read or write.
 
 ## What's proved
-- **Turns (P1, src/turns.stet).** Given the weekdays' marks, a holiday gets no rotation day. Every
-  other weekday, snow included, gets the next one, wrapping to 1 after the last.
-- **Placement (P2 and P3, src/placement.stet).** Given each date's count of periods, a lesson lies
-  within one date's periods and after the previous lesson, so no period is booked twice. It gets the
-  earliest such position, and is unplaced only if there's none or an earlier lesson is unplaced.
-  Placing always ends, and can't crash.
-- **Marks (src/term.stet).** A date that's listed for the term is a Monday to Friday inside it. It's
-  a holiday exactly when a holiday range has it, and otherwise a snow day exactly when a snow range
-  has it. This takes its dates and weekdays from Stet's time library.
+The proofs start from what each line of the input says, and reach the text that's printed.
+- **The plan (src/plan.stet).** No line is lost, and lessons keep their order. A plan is refused
+  exactly when the spec says, with the first problem that applies. `malformed line N` names the first
+  line that can't be read, or that's a second start, end or rotation. Reading a line is only tested.
+- **Weekdays (src/term.stet).** Each Monday to Friday of the term is listed, once and in order, and
+  no other date is. It's a holiday exactly when a holiday range has it, and otherwise a snow day
+  exactly when a snow range has it.
+- **Turns (P1, src/turns.stet and src/calendar.stet).** A holiday gets no rotation day. Every other
+  weekday gets the next one, wrapping to 1 after the last, and has that day's periods, or none if it
+  snows.
+- **Placement (P2 and P3, src/placement.stet).** A lesson lies within one date's periods and after
+  the previous lesson, so no period is booked twice. It gets the earliest such position, and is
+  unplaced only if there's none or an earlier lesson is unplaced.
+- **Totals (R8 and P4, src/placement.stet).** Used counts the occupied periods, skipped the empty ones
+  before the last lesson, and free the other empty ones. They add up to the term's periods.
+- **The whole calendar (src/calendar.stet).** No lesson is on a weekend, a holiday, a snow day or a
+  date outside the term, or in a period that its rotation day doesn't have. Each lesson has one line,
+  in order, with its title and either its date, rotation day and periods or `unplaced`. The totals
+  come last.
+- **The command (src/main.stet).** Exit 0 means that it printed just that calendar. A plan that's
+  accepted exits with 0 unless writing fails. One that's refused gets its problem's exit code, and
+  nothing on standard output.
+
+Reading one line and working out the schedule always end, and can't crash.
+
+The proofs take the Gregorian calendar, how a date or a number is written, and where lines end from
+Stet's library. They don't cover time or memory.
 
 ## What's only tested
-- Reading the input, and which failure is reported.
-- That the term's weekdays are all listed, once each and in order. That's tried on every date from
-  1900 to 2199.
-- Turning rotation days into counts of periods, including that a snow day has none.
-- The printed lines, and the totals, including that they add up to the term's periods (P4).
+- Reading a line: its UTF-8, blanks, comments, keywords, numbers, dates, title and limits.
+- The words on standard error, that an argument is refused, and exit 5 for input that can't be read.
+- That gathering the lines and building the output don't crash. Their claims are about the runs that
+  finish, and any index or sum there that the compiler can't prove safe is checked at run time.
 
-Whole calendars are compared with a slow model of the spec, in src/calendar.tests. The scripts in
-test/ run the built program, on up to a million lines.
+Drawn and damaged plans go through the real main, and have to get exactly the exit code, calendar and
+message of a slow model of the spec, in src/model.tests and src/model_reader.tests. The model has its
+own dates, and its weekdays are compared with the library's from 1900 to 2199. The scripts in test/
+run the built program, on up to a million lines.
