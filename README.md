@@ -49,7 +49,7 @@ The proofs start from what each line of the input says, and reach the text that'
   come last.
 - **The command (src/main.stet).** Exit 0 means that it printed just that calendar. A plan that's
   accepted exits with 0 unless writing fails. One that's refused gets its problem's exit code, and
-  nothing on standard output.
+  nothing on standard output. An argument gives exit 1, and input that can't be read exit 5.
 
 Reading one line and working out the schedule always end, and can't crash.
 
@@ -58,7 +58,7 @@ Stet's library. They don't cover time or memory.
 
 ## What's only tested
 - Reading a line: its UTF-8, blanks, comments, keywords, numbers, dates, title and limits.
-- The words on standard error, that an argument is refused, and exit 5 for input that can't be read.
+- The message on standard error, including that it shows the line number that was found.
 - That gathering the lines and building the output don't crash. Their claims are about the runs that
   finish, and any index or sum there that the compiler can't prove safe is checked at run time.
 

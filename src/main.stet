@@ -14,6 +14,13 @@ fn report_problem(problem: Problem) -> u8 {
 }
 
 fn main() -> u8 {
+  // Any argument is refused. Otherwise the input is read, and a failure to read it isn't hidden.
+  claim any Env.args() returned arguments {
+    if arguments.is_empty() { io.read_stdin called } else { result == 1 }
+  }
+
+  claim if io.read_stdin failed { result == 5 }
+
   // A run that succeeds has printed the calendar for its input, and nothing else.
   claim if result == 0 {
     any io.read_stdin(_) returned bytes {
