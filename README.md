@@ -51,7 +51,7 @@ The proofs start from what each line of the input says, and reach the text that'
   accepted exits with 0 unless writing fails. One that's refused gets its problem's exit code, and
   nothing on standard output. An argument gives exit 1, and input that can't be read exit 5.
 
-Reading one line and working out the schedule always end, and can't crash.
+No input makes the program crash. Reading one line and working out the schedule always end.
 
 The proofs take the Gregorian calendar, how a date or a number is written, and where lines end from
 Stet's library. They don't cover time or memory.
@@ -59,8 +59,6 @@ Stet's library. They don't cover time or memory.
 ## What's only tested
 - Reading a line: its UTF-8, blanks, comments, keywords, numbers, dates, title and limits.
 - The message on standard error, including that it shows the line number that was found.
-- That gathering the lines and building the output don't crash. Their claims are about the runs that
-  finish, and any index or sum there that the compiler can't prove safe is checked at run time.
 
 Drawn and damaged plans go through the real main, and have to get exactly the exit code, calendar and
 message of a slow model of the spec, in src/model.tests and src/model_reader.tests. The model has its

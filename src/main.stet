@@ -44,6 +44,9 @@ fn main() -> u8 {
     }
   }
 
+  // The claims above say nothing of a run that crashes, and no input makes one.
+  claim never panics
+
   if not Env.args().is_empty() { return io.report(1, "usage") }
 
   input = io.read_stdin() catch e { return io.report(5, "can't read the input: {e}") }
