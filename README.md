@@ -29,9 +29,11 @@ missing line, 4 if the term ends before it starts, and 5 if it can't read or wri
 
 ## What's proved
 The proofs start from what each line of the input says, and reach the text that's printed.
+- **Lines (src/plan.stet).** Only blank lines and comments are passed over, and they always are if
+  they're valid UTF-8. Any other line is refused, or taken as the kind that its keyword names.
 - **The plan (src/plan.stet).** No line is lost, and lessons keep their order. A plan is refused
   exactly when the spec says, with the first problem that applies. `malformed line N` names the first
-  line that can't be read, or that's a second start, end or rotation. Reading a line is only tested.
+  line that can't be read, or that's a second start, end or rotation.
 - **Weekdays (src/term.stet).** Each Monday to Friday of the term is listed, once and in order, and
   no other date is. It's a holiday exactly when a holiday range has it, and otherwise a snow day
   exactly when a snow range has it.
@@ -57,7 +59,7 @@ The proofs take the Gregorian calendar, how a date or a number is written, and w
 Stet's library. They don't cover time or memory.
 
 ## What's only tested
-- Reading a line: its UTF-8, blanks, comments, keywords, numbers, dates, title and limits.
+- Reading a line that has a keyword: whether it's accepted, and its numbers, dates, title and limits.
 - The message on standard error, including that it shows the line number that was found.
 
 Drawn and damaged plans go through the real main, and have to get exactly the exit code, calendar and

@@ -37,7 +37,7 @@ type Entry =
 
 // Fails with the first Problem that applies, in the order that Problem lists them.
 pub fn parse(input: [u8]) -> Plan {
-  // These claims take what each line says from `parse_line`, whose grammar is only tested.
+  // These claims take what each line says from `parse_line`, whose claims stop at the keyword.
   spec entries = input.line_list().map(line => parse_line(line))
   spec is_well_formed = every i in 0..entries.size { not is_malformed(entries, i) }
   spec has_start = not starts(entries).is_empty()
@@ -141,6 +141,22 @@ spec fn listed_lessons(entries: [Entry?]) -> List<Lesson> {
 
 // This and the other parsers below return none for malformed text.
 fn parse_line(line: [u8]) -> Entry? {
+  // Only a blank line or a comment is passed over, and one that isn't UTF-8 never is.
+  claim (result is some(:ignored)) == (is_utf8(line) and first_field(line) is [] | ['#', ..])
+
+  // No line is taken for another kind, such as a holiday for a snow day.
+  claim if result is some(entry) {
+    match entry {
+      :ignored => true
+      :start(_) => first_field(line) == "start".bytes
+      :end(_) => first_field(line) == "end".bytes
+      :rotation(_) => first_field(line) == "rotation".bytes
+      :holiday(_) => first_field(line) == "holiday".bytes
+      :snow(_) => first_field(line) == "snow".bytes
+      :lesson(_) => first_field(line) == "lesson".bytes
+    }
+  }
+
   claim never panics
   claim terminates
 
@@ -157,6 +173,12 @@ fn parse_line(line: [u8]) -> Entry? {
     "lesson" => :lesson(try parse_lesson(rest))
     else => none
   }
+}
+
+// The bytes from the line's first that isn't a blank up to the next blank. A blank line has none.
+spec fn first_field(line: [u8]) -> [u8] {
+  rest = line[line.find_where(byte => byte is not ' ' | '\t') else line.size..]
+  rest[..rest.find_where(byte => byte is ' ' | '\t') else rest.size]
 }
 
 // Splits trimmed text into its first field and the rest, which is empty if that was the only field.
