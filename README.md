@@ -28,12 +28,13 @@ It exits with 0 even if lessons are unplaced, 1 for an argument, 2 for a malform
 missing line, 4 if the term ends before it starts, and 5 if it can't read or write.
 
 ## What's proved
-The proofs start from what each line of the input says, and reach the text that's printed.
+The proofs reach from the input to the calendar that's printed, with one gap: reading what follows a
+line's keyword is only tested. They take those dates, numbers and titles as they were read.
 - **Lines (src/plan.stet).** Only blank lines and comments are passed over, and they always are if
   they're valid UTF-8. Any other line is refused, or taken as the kind that its keyword names.
 - **The plan (src/plan.stet).** No line is lost, and lessons keep their order. A plan is refused
-  exactly when the spec says, with the first problem that applies. `malformed line N` names the first
-  line that can't be read, or that's a second start, end or rotation.
+  just for these problems, and the first that applies wins: a line that can't be read or is a second
+  start, end or rotation (the earliest such line), a missing line, or an end before the start.
 - **Weekdays (src/term.stet).** Each Monday to Friday of the term is listed, once and in order, and
   no other date is. It's a holiday exactly when a holiday range has it, and otherwise a snow day
   exactly when a snow range has it.
@@ -60,7 +61,8 @@ Stet's library. They don't cover time or memory.
 
 ## What's only tested
 - Reading a line that has a keyword: whether it's accepted, and its numbers, dates, title and limits.
-- The message on standard error, including that it shows the line number that was found.
+- The message on standard error, including which line it says is malformed or missing.
+- That no input is turned away for its size.
 
 Drawn and damaged plans go through the real main, and have to get exactly the exit code, calendar and
 message of a slow model of the spec, in src/model.tests and src/model_reader.tests. The model has its
