@@ -5,6 +5,9 @@
   trims only spaces and tabs. For now it's part of the first field, so line 1 is malformed.
 - What should happen if standard input can't be read, or standard output can't be written? The spec
   has no code for that. For now it's one line on standard error and exit 5, even for a closed pipe.
+- Should a CR with no LF after it make its line malformed? It can look like a line break, but for now
+  it's an ordinary character. So `# note`, a CR and `holiday 2025-09-01` are one comment, and a lesson
+  is put on that date with no warning. After a title, the CR and what follows it join the title.
 
 ## Rules that must always hold
 1. A holiday pauses the rotation, and a snow day uses up its turn (P1).
