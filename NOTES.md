@@ -3,8 +3,6 @@
 ## Open questions about the spec
 - Should a byte-order mark at the start of the input be skipped? Some editors write one, but the spec
   trims only spaces and tabs. For now it's part of the first field, so line 1 is malformed.
-- What should happen if standard input can't be read, or standard output can't be written? The spec
-  has no code for that. For now it's one line on standard error and exit 5, even for a closed pipe.
 - Should a CR with no LF after it make its line malformed? It can look like a line break, but for now
   it's an ordinary character. So `# note`, a CR and `holiday 2025-09-01` are one comment, and a lesson
   is put on that date with no warning. After a title, the CR and what follows it join the title.
@@ -27,3 +25,4 @@
 - A `#` starts a comment only at the start of a line, so a title may hold one.
 - A date has exactly ten characters. The leading zeros that a number may have don't extend to it.
 - The limit on years also holds for a holiday or snow date that's outside the term.
+- A closed pipe counts as output that can't be written, so it gives exit 5 too.
