@@ -91,6 +91,20 @@ test "a missing start or end exits with 3" with scenarios {
   expect_failure(input, 3, message)
 }
 
+test "a CR with no LF after it makes its line malformed" with scenarios {
+  header = "start 2025-09-01\nend 2025-09-05\nrotation 1 2\n"
+  lines = each(
+    "# Labor Day\rholiday 2025-09-01\nlesson 1 Intro\n",
+    "lesson 1 Intro\rlesson 2 Lab\nlesson 3 Review\n",
+  )
+  expect_failure(header + lines, 2, "malformed line 4")
+}
+
+test "a CR that ends the input makes the last line malformed" with scenarios {
+  input = "start 2025-09-01\r\nend 2025-09-05\r\nrotation 1 2\r\n\r\nlesson 1 Intro\r"
+  expect_failure(input, 2, "malformed line 5")
+}
+
 // Each input has to get the model's exit code, calendar and message.
 fn expect_agreement(inputs: [List<u8>]) {
   scenarios.run(main, autostart: false, () => {
