@@ -79,7 +79,7 @@ fn draw_lines(edit rng: Rng) -> List<List<Text>> {
       else => [
         "lesson",
         pick(edit rng, ["1", "2", "002"]),
-        pick(edit rng, ["Lab", "Cell \t walls", "# 2", "Été 数 🧪", "A\rB"]),
+        pick(edit rng, ["Lab", "Cell \t walls", "# 2", "Été 数 🧪"]),
       ]
     })
   }
@@ -115,6 +115,8 @@ pub fn draw_input(edit rng: Rng) -> List<u8> {
     input.extend(pick(edit rng, ["", "", " ", " \t"]))
     if i < lines.size - 1 or rng.below(2) == 0 { input.extend(pick(edit rng, ["\n", "\r\n"])) }
   }
+
+  if rng.below(10) == 0 { input.insert(rng.below(input.size + 1), '\r') }
 
   input
 }

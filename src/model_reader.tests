@@ -82,7 +82,7 @@ data Reading {
 
 // Returns false if the line is malformed.
 fn Reading.add_line(edit self, line: [u8]) -> Bool {
-  if not is_valid_utf8(line) { return false }
+  if not is_valid_utf8(line) or line.any(byte => byte == '\r') { return false }
   spans = find_fields(line)
   if spans.is_empty() or line[spans[0].first] == '#' { return true }
 

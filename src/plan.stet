@@ -52,6 +52,9 @@ pub fn parse(input: [u8]) -> Plan {
       and every i in 0..number - 1 { not is_malformed(entries, i) }
   }
 
+  // A CR that looks like a line break, but isn't one, never gets to hide what follows it.
+  claim if has_lone_cr(input) { fails :malformed_line(_) }
+
   claim (fails :missing_start) == (is_well_formed and not has_start)
   claim (fails :missing_end) == (is_well_formed and has_start and not has_end)
   claim (fails :missing_rotation) == (is_well_formed and has_start and has_end and not has_rotation)
@@ -104,6 +107,11 @@ pub fn parse(input: [u8]) -> Plan {
   Plan { term: dates, rotation: counts, holidays, snow, lessons }
 }
 
+// Whether any CR has no LF straight after it.
+spec fn has_lone_cr(input: [u8]) -> Bool {
+  any at in 0..input.size { input[at] == '\r' and input.get(at + 1) is not some('\n') }
+}
+
 // Whether this line can't be read, or is a second start, end or rotation.
 spec fn is_malformed(entries: [Entry?], index: Int) -> Bool {
   entry = entries[index] else return true
@@ -141,8 +149,12 @@ spec fn listed_lessons(entries: [Entry?]) -> List<Lesson> {
 
 // This and the other parsers below return none for malformed text.
 fn parse_line(line: [u8]) -> Entry? {
-  // Only a blank line or a comment is passed over, and one that isn't UTF-8 never is.
-  claim (result is some(:ignored)) == (is_utf8(line) and first_field(line) is [] | ['#', ..])
+  // A line comes without its LF or CRLF, so any CR that's left in it is a lone one.
+  claim if line.has('\r') { result is none }
+
+  // Only a blank line or a comment is passed over, and one that isn't UTF-8 or has a CR never is.
+  claim (result is some(:ignored))
+    == (is_utf8(line) and not line.has('\r') and first_field(line) is [] | ['#', ..])
 
   // No line is taken for another kind, such as a holiday for a snow day.
   claim if result is some(entry) {
