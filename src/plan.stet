@@ -1,4 +1,6 @@
 // Reads the teacher's plan: the term, the rotation, the dates off and the lessons.
+part proofs/plan
+
 import time { Date }
 import ./placement { Length, PeriodCount }
 import ./term { DateRange }
@@ -74,6 +76,8 @@ pub fn parse(input: [u8]) -> Plan {
       and snow_ranges(entries) == result.snow
       and listed_lessons(entries) == result.lessons
   }
+
+  proof lone_cr_stays_in_a_line(input)
 
   var start: Date? = none, end: Date? = none, rotation: Rotation? = none
   var holidays = List<DateRange>(), snow = List<DateRange>(), lessons = List<Lesson>()
@@ -171,6 +175,8 @@ fn parse_line(line: [u8]) -> Entry? {
 
   claim never panics
   claim terminates
+
+  if line.has('\r') { return none }
 
   text = (try line.utf8()).trim_chars(blanks)
   if text.is_empty() or text.starts_with("#") { return :ignored }

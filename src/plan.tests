@@ -19,8 +19,15 @@ test "lines come in any order, among comments and blanks" {
 test "a title loses only the blanks at its ends, and its line ending" {
   expect title_in("lesson\t1 \t Cell \t walls # 2 \t\r\n") == "Cell \t walls # 2"
   expect title_in("lesson 1 \u{a0}Été\u{c}\n") == "\u{a0}Été\u{c}"
-  expect title_in("lesson 1 A\rB\r\r\n") == "A\rB\r"
-  expect title_in("lesson 1 A\r") == "A\r"
+}
+
+test "a lone CR is malformed wherever it is" {
+  line = each("# a\rb", "# a\r", "lesson 1 A\rB", "lesson 1 A\r", "\rlesson 1 A", "\r", " \r\t")
+  expect parse(header + line + each("", "\r\n", " \nnonsense")) fails :malformed_line(4)
+}
+
+test "a lone CR doesn't hide an earlier malformed line" {
+  expect parse("nonsense\n# a\rb") fails :malformed_line(1)
 }
 
 test "a number may have any count of leading zeros" {

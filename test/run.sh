@@ -18,9 +18,10 @@ check() {
 check 1 '' 'usage\n' --help < /dev/null
 check 1 '' 'usage\n' "$(printf '\377')" < /dev/null
 
-printf 'start 2025-09-01\nend 2025-09-01\nrotation 2\nlesson 2 Été\t\033[1m\r!\nlesson 1 B' > plan
-check 0 '2025-09-01 D1 1-2 Été\t\033[1m\r!\nunplaced B\nused 2 skipped 0 free 0\n' '' < plan
+printf 'start 2025-09-01\nend 2025-09-01\nrotation 2\nlesson 2 Été\t\033[1m!\r\nlesson 1 B' > plan
+check 0 '2025-09-01 D1 1-2 Été\t\033[1m!\nunplaced B\nused 2 skipped 0 free 0\n' '' < plan
 printf '\n# \377\n' | check 2 '' 'malformed line 2\n'
+printf '\r\n# a\rb\n' | check 2 '' 'malformed line 2\n'
 check 3 '' 'missing start\n' < /dev/null
 
 # Input that can't be read isn't taken for an empty plan, and lost output isn't a success.
