@@ -105,6 +105,30 @@ test "a CR that ends the input makes the last line malformed" with scenarios {
   expect_failure(input, 2, "malformed line 5")
 }
 
+test "a byte-order mark at the start is skipped" with scenarios {
+  input = "\u{feff}start 2025-09-01\nend 2025-09-05\nrotation 1 2\nlesson 1 Intro\nlesson 2 Lab\n"
+  stdout = "2025-09-01 D1 1-1 Intro\n2025-09-02 D2 1-2 Lab\nused 3 skipped 0 free 4\n"
+  expect_run(input, CommandResult { stdout })
+}
+
+test "a byte-order mark may come before a comment, and a title keeps one" with scenarios {
+  input = "\u{feff}# Biology\r\nstart 2025-09-01\r\nend 2025-09-05\r\nrotation 1 2\r\n"
+    + "holiday 2025-09-01\r\nlesson 2 Wet\u{feff} lab\r\n"
+  stdout = "2025-09-03 D2 1-2 Wet\u{feff} lab\nused 2 skipped 1 free 3\n"
+  expect_run(input, CommandResult { stdout })
+}
+
+test "a byte-order mark isn't counted as a line" with scenarios {
+  input = "\u{feff}start 2025-09-01\nend 2025-09-05\nrotation 1 2\nlesson 1 Intro\r\r\n"
+  expect_failure(input, 2, "malformed line 4")
+}
+
+test "a second byte-order mark spoils a keyword" with scenarios {
+  header = "start 2025-09-01\nend 2025-09-05\nrotation 1 2\n"
+  expect_failure("\u{feff}\u{feff}" + header, 2, "malformed line 1")
+  expect_failure("\u{feff}\n\u{feff}" + header, 2, "malformed line 2")
+}
+
 // Each input has to get the model's exit code, calendar and message.
 fn expect_agreement(inputs: [List<u8>]) {
   scenarios.run(main, autostart: false, () => {
