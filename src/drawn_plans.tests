@@ -79,7 +79,7 @@ fn draw_lines(edit rng: Rng) -> List<List<Text>> {
       else => [
         "lesson",
         pick(edit rng, ["1", "2", "002"]),
-        pick(edit rng, ["Lab", "Cell \t walls", "# 2", "Été 数 🧪"]),
+        pick(edit rng, ["Lab", "Cell \t walls", "# 2", "Été 数 🧪", "\u{feff}Quiz"]),
       ]
     })
   }
@@ -108,6 +108,7 @@ pub fn draw_input(edit rng: Rng) -> List<u8> {
   rng.shuffle(edit lines)
 
   var input = List<u8>()
+  for _ in 0..[0, 0, 0, 0, 0, 0, 0, 1, 1, 2][rng.below(10)] { input.extend("\u{feff}") }
   for i, fields in lines {
     input.extend(pick(edit rng, ["", "", " ", "\t "]))
     input.extend(fields.join(pick(edit rng, [" ", "\t", "  \t"])))

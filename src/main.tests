@@ -171,6 +171,12 @@ test "a likely slip at any position gets the model's calendar or refusal" with s
   }
 }
 
+test "a whole or partial byte-order mark at any position gets the model's answer" with scenarios {
+  mark = "\u{feff}".bytes[..each(1..=3)]
+  plan = concat([each("", "\u{feff}"), valid_plan])
+  expect_agreement(List.filled_by(plan.size + 1, at => concat([plan[..at], mark, plan[at..]])))
+}
+
 fn drawn_inputs(seed: u32, count: Size) -> List<List<u8>> {
   var rng = random.new(seed)
   List.filled_by(count, _ => drawn_plans.draw_input(edit rng))

@@ -124,7 +124,8 @@ fn refusal(exit_code: Int, message: Str) -> CommandResult {
 // All that the command should print for this input, and its exit code.
 pub fn expected_run(input: [u8]) -> CommandResult {
   var reading = Reading {}
-  for index, line in split_lines(input) {
+  skipped = if input is [0xef, 0xbb, 0xbf, ..] { 3 } else { 0 }
+  for index, line in split_lines(input[skipped..]) {
     if not reading.add_line(line) { return refusal(2, "malformed line {index + 1}") }
   }
 

@@ -111,6 +111,14 @@ pub fn parse(input: [u8]) -> Plan {
   Plan { term: dates, rotation: counts, holidays, snow, lessons }
 }
 
+// A byte-order mark in front of a plan changes nothing, not even the line number in a refusal.
+pub proof fn leading_mark_changes_nothing(plain: [u8], marked: [u8]) {
+  require marked == [0xef, 0xbb, 0xbf] + plain, plain is not [0xef, 0xbb, 0xbf, ..]
+
+  claim if parse(plain) returns plan { parse(marked) returns same and same == plan }
+  claim if parse(plain) fails problem { parse(marked) fails same and same == problem }
+}
+
 // Whether any CR has no LF straight after it.
 spec fn has_lone_cr(input: [u8]) -> Bool {
   any at in 0..input.size { input[at] == '\r' and input.get(at + 1) is not some('\n') }
