@@ -1,8 +1,7 @@
 # Notes
 
 ## Open questions about the spec
-- Should a byte-order mark at the start of the input be skipped? Some editors write one, but the spec
-  trims only spaces and tabs. For now it's part of the first field, so line 1 is malformed.
+None.
 
 ## Rules that must always hold
 1. A holiday pauses the rotation, and a snow day uses up its turn (P1).
@@ -15,6 +14,8 @@
 6. Used, skipped and free add up to the term's periods (P4).
 7. If my input is wrong, I'm told the first thing that's wrong, and get no part of a calendar.
 8. A plan with a CR that no LF follows never gets a calendar.
+9. Putting a byte-order mark in front of a plan that doesn't begin with one changes nothing in its
+   answer, not even the line number in a refusal.
 
 ## Other rules
 - A comment has to be valid UTF-8 too.

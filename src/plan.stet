@@ -8,6 +8,7 @@ import ./term { DateRange }
 const first_year = 1900
 const last_year = 2199
 const blanks = ascii_set(" \t")
+const byte_order_mark = "\u{feff}"
 
 pub type Rotation = List<PeriodCount> where 1 <= it.size <= 30
 pub data Lesson { length: Length, title: Text }
@@ -40,7 +41,7 @@ type Entry =
 // Fails with the first Problem that applies, in the order that Problem lists them.
 pub fn parse(input: [u8]) -> Plan {
   // These claims take what each line says from `parse_line`, whose claims stop at the keyword.
-  spec entries = input.line_list().map(line => parse_line(line))
+  spec entries = without_mark(input).line_list().map(line => parse_line(line))
   spec is_well_formed = every i in 0..entries.size { not is_malformed(entries, i) }
   spec has_start = not starts(entries).is_empty()
   spec has_end = not ends(entries).is_empty()
@@ -77,11 +78,11 @@ pub fn parse(input: [u8]) -> Plan {
       and listed_lessons(entries) == result.lessons
   }
 
-  proof lone_cr_stays_in_a_line(input)
+  proof lone_cr_stays_in_a_line(without_mark(input))
 
   var start: Date? = none, end: Date? = none, rotation: Rotation? = none
   var holidays = List<DateRange>(), snow = List<DateRange>(), lessons = List<Lesson>()
-  for index, line in input.lines() {
+  for index, line in without_mark(input).lines() {
     invariant every i in 0..index { not is_malformed(entries, i) }
     invariant starts(entries[..index]) == if start is some(date) { [date] } else { [] }
     invariant ends(entries[..index]) == if end is some(date) { [date] } else { [] }
@@ -109,6 +110,13 @@ pub fn parse(input: [u8]) -> Plan {
   counts = rotation else fail Problem.missing_rotation
   dates = DateRange.between(first, last) else fail Problem.end_before_start
   Plan { term: dates, rotation: counts, holidays, snow, lessons }
+}
+
+fn without_mark(input: [u8]) -> [u8] {
+  // Just one mark is skipped, and only at the very start.
+  claim result == if input is [0xef, 0xbb, 0xbf, ..] { input[3..] } else { input }
+
+  input.strip_prefix(byte_order_mark) else input
 }
 
 // A byte-order mark in front of a plan changes nothing, not even the line number in a refusal.

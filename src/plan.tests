@@ -42,7 +42,7 @@ test "a rotation has up to 30 days" {
 }
 
 test "an unknown keyword is malformed" {
-  line = each("begin 2025-09-01", "Start 2025-09-01", "lesson1 A", "\u{feff}# note", "\u{c}", "\r")
+  line = each("begin 2025-09-01", "Start 2025-09-01", "lesson1 A", " \u{feff}# note", "\u{c}", "\r")
   expect parse(line) fails :malformed_line(1)
 }
 

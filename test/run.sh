@@ -22,6 +22,7 @@ printf 'start 2025-09-01\nend 2025-09-01\nrotation 2\nlesson 2 Été\t\033[1m!\r
 check 0 '2025-09-01 D1 1-2 Été\t\033[1m!\nunplaced B\nused 2 skipped 0 free 0\n' '' < plan
 printf '\n# \377\n' | check 2 '' 'malformed line 2\n'
 printf '\r\n# a\rb\n' | check 2 '' 'malformed line 2\n'
+printf '\357\273\277start 2025-09-01\n' | check 3 '' 'missing end\n'
 check 3 '' 'missing start\n' < /dev/null
 
 # Input that can't be read isn't taken for an empty plan, and lost output isn't a success.
