@@ -31,7 +31,12 @@ missing line, 4 if the term ends before it starts, and 5 if it can't read or wri
 The proofs reach from the input to the calendar that's printed, with one gap: reading what follows a
 line's keyword is only tested. They take those dates, numbers and titles as they were read.
 - **Lines (src/plan.stet).** Only blank lines and comments are passed over, and they always are if
-  they're valid UTF-8. Any other line is refused, or taken as the kind that its keyword names.
+  they're valid UTF-8 and hold no lone CR. Any other line is refused, or taken as the kind that its
+  keyword names.
+- **Invisible characters (src/plan.stet).** A plan with a CR that no LF follows is refused as
+  malformed, at that line or an earlier one. One byte-order mark is skipped, only at the very start.
+  Putting one in front of a plan that doesn't begin with one gives the same plan, or the same problem
+  with the same line number.
 - **The plan (src/plan.stet).** No line is lost, and lessons keep their order. A plan is refused
   just for these problems, and the first that applies wins: a line that can't be read or is a second
   start, end or rotation (the earliest such line), a missing line, or an end before the start.
@@ -61,6 +66,7 @@ Stet's library. They don't cover time or memory.
 
 ## What's only tested
 - Reading a line that has a keyword: whether it's accepted, and its numbers, dates, title and limits.
+  That includes a byte-order mark after the keyword, which a title keeps.
 - The message on standard error, including which line it says is malformed or missing.
 - That no input is turned away for its size.
 
