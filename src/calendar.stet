@@ -2,8 +2,8 @@
 part proofs/calendar
 
 import time { Date }
-import ./placement { PeriodCount, Position, Totals }
-import ./plan { Plan }
+import ./placement { PeriodCount, Position, Request, Totals }
+import ./plan { Item, Lesson, Plan }
 import ./term
 import ./turns
 
@@ -52,13 +52,31 @@ spec fn follows_rotation(plan: Plan, dates: [Turn]) -> Bool {
   }
 }
 
+// Returns the index of the first turn on or after the date, or the count of turns if there's none.
+fn first_turn_from(dates: [Turn], date: Date) -> Size {
+  dates.partition_point(turn => turn.date < date)
+}
+
+// Returns what each lesson needs, given the waits above it.
+fn list_requests(items: [Item], dates: [Turn]) -> List<Request> {
+  var requests = List<Request>(), not_before: Size = 0
+  for item in items {
+    match item {
+      :lesson(lesson) => requests.push(Request { length: lesson.length, not_before })
+      :wait(date) => not_before = max(not_before, first_turn_from(dates, date))
+    }
+  }
+
+  requests
+}
+
 // A position's date is an index into `dates`. The lessons past the last position are unplaced.
 data Schedule { dates: List<Turn>, positions: List<Position>, totals: Totals }
 
 fn make_schedule(plan: Plan) -> Schedule {
   // The plan's lessons are placed in the plan's turns, so P2, P3 and R8 hold of the whole calendar.
   spec available = list_turns(plan).map(turn => turn.periods)
-  spec wanted = plan.lessons.map(lesson => lesson.length)
+  spec wanted = list_requests(plan.items, list_turns(plan))
   claim result.dates == list_turns(plan)
   claim result.positions == placement.place(available, wanted)
   claim result.totals == placement.totals(available, wanted, result.positions)
@@ -72,7 +90,7 @@ fn make_schedule(plan: Plan) -> Schedule {
   claim every i, position in result.positions {
     rotation_day = result.dates[position.date].rotation_day
     1 <= position.first_period
-      and position.first_period + plan.lessons[i].length - 1 <= plan.rotation[rotation_day - 1]
+      and position.first_period + wanted[i].length - 1 <= plan.rotation[rotation_day - 1]
   }
 
   // By the calendar, each lesson is over before any later one begins.
@@ -82,7 +100,7 @@ fn make_schedule(plan: Plan) -> Schedule {
       second = result.positions[later]
       result.dates[first.date].date < result.dates[second.date].date
         or (first.date == second.date
-          and first.first_period + plan.lessons[earlier].length <= second.first_period)
+          and first.first_period + wanted[earlier].length <= second.first_period)
     }
   }
 
@@ -91,9 +109,9 @@ fn make_schedule(plan: Plan) -> Schedule {
 
   dates = list_turns(plan)
   periods = dates.map(turn => turn.periods)
-  lengths = plan.lessons.map(lesson => lesson.length)
-  positions = placement.place(periods, lengths)
-  totals = placement.totals(periods, lengths, positions)
+  requests = list_requests(plan.items, dates)
+  positions = placement.place(periods, requests)
+  totals = placement.totals(periods, requests, positions)
   Schedule { dates, positions, totals }
 }
 
@@ -110,21 +128,21 @@ pub fn report(plan: Plan) -> Text {
   // scheduled.
   spec scheduled = make_schedule(plan)
   claim result.bytes
-    == range_list(0, plan.lessons.size).flat_map(i => lesson_line(plan, scheduled, i))
+    == range_list(0, plan.items.size).flat_map(i => lesson_line(plan, scheduled, i))
       + totals_line(scheduled.totals)
 
   schedule = make_schedule(plan)
-  var output = ""
-  for i, lesson in plan.lessons {
+  var output = "", lessons_above = 0
+  for i, item in plan.items {
     // The lines so far are right. Without this, the proof takes a long search.
     invariant output.bytes == range_list(0, i).flat_map(done => lesson_line(plan, scheduled, done))
 
-    if schedule.positions.get(i) is some(position) {
-      turn = schedule.dates[position.date]
-      span = "{position.first_period}-{position.last_period(lesson.length)}"
-      output.add("{turn.date} D{turn.rotation_day} {span} {lesson.title}\n")
-    } else {
-      output.add("unplaced {lesson.title}\n")
+    match item {
+      :lesson(lesson) => {
+        add_lesson_line(edit output, schedule.dates, lesson, schedule.positions.get(lessons_above))
+        lessons_above += 1
+      }
+      :wait(_) => {}
     }
   }
 
@@ -133,12 +151,23 @@ pub fn report(plan: Plan) -> Text {
   output
 }
 
-spec fn lesson_line(plan: Plan, schedule: Schedule, i: Int) -> [u8] {
-  lesson = plan.lessons[i]
-  if i >= schedule.positions.size { return "unplaced ".bytes + lesson.title.bytes + "\n" }
+fn add_lesson_line(edit output: Text, dates: [Turn], lesson: Lesson, placed: Position?) {
+  if placed is some(position) {
+    turn = dates[position.date]
+    span = "{position.first_period}-{position.last_period(lesson.length)}"
+    output.add("{turn.date} D{turn.rotation_day} {span} {lesson.title}\n")
+  } else {
+    output.add("unplaced {lesson.title}\n")
+  }
+}
 
-  first = schedule.positions[i].first_period
-  turn = schedule.dates[schedule.positions[i].date]
+spec fn lesson_line(plan: Plan, schedule: Schedule, i: Int) -> [u8] {
+  :lesson(lesson) = plan.items[i] else return []
+  position = schedule.positions.get(plan.items[..i].count(item => item is :lesson(_)))
+    else return "unplaced ".bytes + lesson.title.bytes + "\n"
+
+  first = position.first_period
+  turn = schedule.dates[position.date]
   time.date_text(turn.date)
     + " D"
     + signed_decimal(turn.rotation_day)

@@ -1,8 +1,13 @@
 // Compares whole calendars with the slow model's.
-import ./model { Case, ModelDate, ModelLesson, Span, model_dates }
+import random { Rng }
+import ./model { Case, ModelDate, ModelItem, ModelLesson, Span, model_dates }
 
-fn topics(lengths: [Int]) -> List<ModelLesson> {
-  List.filled_by(lengths.size, i => ModelLesson { length: lengths[i], title: "Topic {i}" })
+fn topic(number: Int, length: Int) -> ModelLesson {
+  ModelLesson { length, title: "Topic {number}" }
+}
+
+fn topics(lengths: [Int]) -> List<ModelItem> {
+  List.filled_by(lengths.size, i => ModelItem.lesson(topic(i, lengths[i])))
 }
 
 fn expect_agreement(case: Case, dates: [ModelDate]) {
@@ -28,11 +33,39 @@ test "a short term matches the model" (
     rotation: rotation.map(count => Int(count)),
     holidays: holidays.map(((first, extra)) => Span { first, last: first + extra }),
     snow: snow.map(((first, extra)) => Span { first, last: first + extra }),
-    lessons: topics(doubles.map(is_double => if is_double { 2 } else { 1 })),
+    items: topics(doubles.map(is_double => if is_double { 2 } else { 1 })),
   }
 
   // From the middle of February, so that terms cross the leap day.
   expect_agreement(case, model_dates(year, year)[44..])
+}
+
+// The term leaves out a few dates at each end, so that some lines name a date outside it.
+fn draw_case(edit rng: Rng, dates: [ModelDate]) -> Case {
+  var holidays = List<Span>(), snow = List<Span>(), items = List<ModelItem>()
+  for day in 0..dates.size {
+    if rng.below(8) == 0 { holidays.push(Span { first: day, last: day }) }
+    if rng.below(4) == 0 { snow.push(Span { first: day, last: day }) }
+  }
+
+  for i in 0..rng.below(30) {
+    date = dates[rng.below(dates.size)].text
+    lesson = topic(i, 1 + rng.below(2))
+    items.push(match rng.below(8) {
+      0 => :wait(date)
+      else => :lesson(lesson)
+    })
+  }
+
+  term = Span { first: rng.below(4), last: dates.size - 1 - rng.below(4) }
+  rotation = List.filled_by(1 + rng.below(4), _ => [0, 1, 1, 2, 2, 3, 4, 12][rng.below(8)])
+  Case { term, rotation, holidays, snow, items }
+}
+
+test "a crowded term with lessons tied to dates matches the model" (seed: u32) {
+  var rng = random.new(seed)
+  dates = model_dates(2024, 2024)[50..68]
+  for _ in 0..20 { expect_agreement(draw_case(edit rng, dates), dates) }
 }
 
 // Each weekday is open, a holiday, snow or both.
@@ -47,7 +80,7 @@ test "every marking of one week matches the model" {
     }
 
     week = Span { first: 0, last: 6 }
-    case = Case { term: week, rotation: [1, 3, 0], holidays, snow, lessons: topics([1, 2, 2, 1]) }
+    case = Case { term: week, rotation: [1, 3, 0], holidays, snow, items: topics([1, 2, 2, 1]) }
     expect_agreement(case, dates)
   }
 }

@@ -17,6 +17,7 @@ pub const odd_fields: List<Text> = [
   "holiday",
   "snow",
   "lesson",
+  "wait",
   "Snow",
   "LESSON",
   "holidays",
@@ -71,11 +72,12 @@ fn draw_lines(edit rng: Rng) -> List<List<Text>> {
 
   var lines: List<List<Text>> = [["start", term[0]], ["end", term[1]], rotation]
   for _ in 0..rng.below(12) {
-    lines.push(match rng.below(8) {
+    lines.push(match rng.below(9) {
       0 => []
       1 => [pick(edit rng, ["#", "#start"]), pick(edit rng, odd_fields)]
       2 => [pick(edit rng, ["holiday", "snow"]), pick(edit rng, dates)]
       3 => [pick(edit rng, ["holiday", "snow"])] + draw_range(edit rng)
+      4 => ["wait", pick(edit rng, dates)]
       else => [
         "lesson",
         pick(edit rng, ["1", "2", "002"]),

@@ -129,6 +129,14 @@ test "a second byte-order mark spoils a keyword" with scenarios {
   expect_failure("\u{feff}\n\u{feff}" + header, 2, "malformed line 2")
 }
 
+test "lessons wait for the latest date above them, and a wait prints nothing" with scenarios {
+  input = "start 2025-09-01\nend 2025-09-09\nrotation 1 2\nlesson 1 Intro\nwait 2025-09-06\n"
+    + "wait 2025-09-02\nlesson 1 Novel\nwait 2025-09-10\nlesson 1 Essay\n"
+  stdout = "2025-09-01 D1 1-1 Intro\n2025-09-08 D2 1-1 Novel\nunplaced Essay\n"
+    + "used 2 skipped 6 free 2\n"
+  expect_run(input, CommandResult { stdout })
+}
+
 // Each input has to get the model's exit code, calendar and message.
 fn expect_agreement(inputs: [List<u8>]) {
   scenarios.run(main, autostart: false, () => {
@@ -141,7 +149,7 @@ fn expect_agreement(inputs: [List<u8>]) {
 
 const valid_plan: Text =
   "start 2025-09-01\r\nend 2025-09-30\nrotation 1 2 0\n# Été\nholiday 2025-09-02\n"
-    + "snow 2025-09-04 2025-09-09\nlesson 2 Lab work\n"
+    + "snow 2025-09-04 2025-09-09\nwait 2025-09-15\nlesson 2 Lab work\n"
 
 type Damage = change(u8) | insert(u8) | remove | cut_short
 

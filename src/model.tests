@@ -33,12 +33,15 @@ pub data Span { first: Int, last: Int }
 
 pub data ModelLesson { length: Int, title: Text }
 
+// The dates in these may be far from the term, so they're kept as text, which sorts as they do.
+pub type ModelItem = lesson(ModelLesson) | wait(Text)
+
 pub data Case {
   term: Span,
   rotation: List<Int>,
   holidays: List<Span>,
   snow: List<Span>,
-  lessons: List<ModelLesson>,
+  items: List<ModelItem>,
 }
 
 pub fn Case.input(self, dates: [ModelDate]) -> Text {
@@ -47,7 +50,13 @@ pub fn Case.input(self, dates: [ModelDate]) -> Text {
     text += "snow {dates[span.first].text} {dates[span.last].text}\n"
   }
 
-  for lesson in @lessons { text += "lesson {lesson.length} {lesson.title}\n" }
+  for item in @items {
+    text += match item {
+      :lesson(lesson) => "lesson {lesson.length} {lesson.title}\n"
+      :wait(date) => "wait {date}\n"
+    }
+  }
+
   for span in @holidays {
     text += "holiday {dates[span.first].text} {dates[span.last].text}\n"
   }
@@ -76,8 +85,9 @@ fn past_last_occupied(slots: [Slot]) -> Int {
   if slots.find_last_where(slot => slot.is_occupied) is some(at) { at + 1 } else { 0 }
 }
 
-fn earliest_room(slots: [Slot], length: Int) -> Int? {
+fn earliest_room(slots: [Slot], length: Int, above: [ModelItem]) -> Int? {
   for at in past_last_occupied(slots)..slots.size {
+    if above.any(item => item is :wait(date) and slots[at].date < date) { continue }
     if at + length <= slots.size and slots[at + length - 1].date == slots[at].date { return at }
   }
 
@@ -86,9 +96,9 @@ fn earliest_room(slots: [Slot], length: Int) -> Int? {
 
 pub fn Case.expected_output(self, dates: [ModelDate]) -> Text {
   var slots = @slots(dates), output = "", is_stuck = false
-  for lesson in @lessons {
-    ModelLesson { length, title } = lesson
-    if not is_stuck and earliest_room(slots, length) is some(at) {
+  for i, item in @items {
+    :lesson(ModelLesson { length, title }) = item else continue
+    if not is_stuck and earliest_room(slots, length, @items[..i]) is some(at) {
       for offset in 0..length { slots[at + offset].is_occupied = true }
       first = slots[at]
       output += "{first.date} D{first.day} {first.period}-{slots[at + length - 1].period} {title}\n"

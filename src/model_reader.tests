@@ -1,7 +1,7 @@
 // A slow model of the input format that's written from SPEC.md and NOTES.md. It works a byte at a
 // time, and calls neither the program's code nor the library's parsers that the program relies on.
 import server/scenarios { CommandResult }
-import ./model { Case, ModelDate, ModelLesson, Span }
+import ./model { Case, ModelDate, ModelItem, ModelLesson, Span }
 
 fn split_lines(input: [u8]) -> List<List<u8>> {
   var lines = List<List<u8>>(), line = List<u8>()
@@ -77,7 +77,7 @@ data Reading {
   rotation: List<Int> = [],
   holidays: List<(Text, Text)> = [],
   snow: List<(Text, Text)> = [],
-  lessons: List<ModelLesson> = [],
+  items: List<ModelItem> = [],
 }
 
 // Returns false if the line is malformed.
@@ -101,8 +101,9 @@ fn Reading.add_line(edit self, line: [u8]) -> Bool {
     ["lesson", field, _, ..] => {
       length = read_number(field, 1, 2) else return false
       title = line[spans[2].first..spans[spans.size - 1].last + 1].utf8_lossy()
-      @lessons.push(ModelLesson { length, title })
+      @items.push(:lesson(ModelLesson { length, title }))
     }
+    ["wait", date] if is_date(date) => @items.push(:wait(date))
     else => return false
   }
 
@@ -143,7 +144,7 @@ pub fn expected_run(input: [u8]) -> CommandResult {
     rotation: reading.rotation,
     holidays: reading.holidays.map(range => span_of(dates, range)),
     snow: reading.snow.map(range => span_of(dates, range)),
-    lessons: reading.lessons,
+    items: reading.items,
   }
 
   CommandResult { stdout: case.expected_output(dates) }

@@ -9,32 +9,36 @@ pub data Position { date: Int, first_period: Int }
 
 pub fn Position.last_period(self, length: Length) -> Int { @first_period + length - 1 }
 
+// What a lesson needs. `not_before` is the first date that it may have, and may be past the last.
+pub data Request { length: Length, not_before: Size }
+
 // Returns the positions of the lessons that are placed, which are always the first ones: item i is
 // lesson i's, and the lessons past the end of the result are unplaced.
-pub fn place(periods: [PeriodCount], lengths: [Length]) -> List<Position> {
-  claim result.size <= lengths.size
+pub fn place(periods: [PeriodCount], lessons: [Request]) -> List<Position> {
+  claim result.size <= lessons.size
 
-  // P2: a lesson lies within one date's periods, and after the previous lesson.
+  // P2: a lesson lies within one date's periods, no sooner than it may, and after the previous
+  // lesson.
   claim every i, position in result {
-    fits(periods, lengths[i], position.date, position.first_period)
-      and follows_previous(result, lengths, i, position.date, position.first_period)
+    fits(periods, lessons[i], position.date, position.first_period)
+      and follows_previous(result, lessons, i, position.date, position.first_period)
   }
 
   // P3: no earlier position would have done.
   claim every i, position in result {
     every date: Int, first: Int {
-      if fits(periods, lengths[i], date, first)
-          and follows_previous(result, lengths, i, date, first) {
+      if fits(periods, lessons[i], date, first)
+          and follows_previous(result, lessons, i, date, first) {
         date > position.date or (date == position.date and first >= position.first_period)
       }
     }
   }
 
   // P3: placing stops only at a lesson that has no position.
-  claim if result.size < lengths.size {
+  claim if result.size < lessons.size {
     every date: Int, first: Int {
-      not (fits(periods, lengths[result.size], date, first)
-        and follows_previous(result, lengths, result.size, date, first))
+      not (fits(periods, lessons[result.size], date, first)
+        and follows_previous(result, lessons, result.size, date, first))
     }
   }
 
@@ -42,7 +46,7 @@ pub fn place(periods: [PeriodCount], lengths: [Length]) -> List<Position> {
   claim every later in 0..result.size {
     every earlier in 0..later {
       result[earlier].date != result[later].date
-        or result[earlier].first_period + lengths[earlier] <= result[later].first_period
+        or result[earlier].first_period + lessons[earlier].length <= result[later].first_period
     }
   }
 
@@ -50,29 +54,32 @@ pub fn place(periods: [PeriodCount], lengths: [Length]) -> List<Position> {
   claim terminates
 
   var positions = List<Position>(), date = 0, taken = 0
-  for length in lengths {
-    while date < periods.size and taken + length > periods[date] {
+  for lesson in lessons {
+    while date < periods.size
+        and (date < lesson.not_before or taken + lesson.length > periods[date]) {
       date += 1
       taken = 0
     }
 
     if date == periods.size { break }
     positions.push(Position { date, first_period: taken + 1 })
-    taken += length
+    taken += lesson.length
   }
 
   positions
 }
 
-// Whether the date has `length` consecutive periods that begin with period `first`.
-spec fn fits(periods: [PeriodCount], length: Int, date: Int, first: Int) -> Bool {
-  0 <= date < periods.size and 1 <= first and first + length - 1 <= periods[date]
+// Whether the lesson may have this date, and the date has enough periods from period `first` on.
+spec fn fits(periods: [PeriodCount], lesson: Request, date: Int, first: Int) -> Bool {
+  lesson.not_before <= date < periods.size
+    and 1 <= first
+    and first + lesson.length - 1 <= periods[date]
 }
 
 // Whether this period comes after the end of the lesson before `lesson`, if there is one.
 spec fn follows_previous(
   positions: [Position],
-  lengths: [Length],
+  lessons: [Request],
   lesson: Int,
   date: Int,
   period: Int,
@@ -80,32 +87,32 @@ spec fn follows_previous(
   if lesson == 0 { return true }
   previous = positions[lesson - 1]
   date > previous.date
-    or (date == previous.date and period >= previous.first_period + lengths[lesson - 1])
+    or (date == previous.date and period >= previous.first_period + lessons[lesson - 1].length)
 }
 
 pub data Totals { used: Int, skipped: Int, free: Int }
 
 // Counts the periods that are occupied, those left empty before the last lesson, and those after
-// it. `positions` is what `place` returned for these periods and lengths.
-pub fn totals(periods: [PeriodCount], lengths: [Length], positions: [Position]) -> Totals {
-  proved require is_placement(periods, lengths, positions)
+// it. `positions` is what `place` returned for these periods and lessons.
+pub fn totals(periods: [PeriodCount], lessons: [Request], positions: [Position]) -> Totals {
+  proved require is_placement(periods, lessons, positions)
 
   // R8, counted one period at a time.
   claim result.used
-    == count_periods(periods, (date, period) => is_occupied(lengths, positions, date, period))
+    == count_periods(periods, (date, period) => is_occupied(lessons, positions, date, period))
   claim result.skipped
-    == count_periods(periods, (date, period) => is_skipped(lengths, positions, date, period))
+    == count_periods(periods, (date, period) => is_skipped(lessons, positions, date, period))
   claim result.free
-    == count_periods(periods, (date, period) => is_free(lengths, positions, date, period))
+    == count_periods(periods, (date, period) => is_free(lessons, positions, date, period))
 
   // P4: no period is lost or counted twice.
   claim result.used + result.skipped + result.free == periods.sum()
 
-  proof count_occupied(periods, lengths, positions)
-  used = lengths[..positions.size].sum()
+  proof count_occupied(periods, lessons, positions)
+  used = lessons[..positions.size].sum(lesson => lesson.length)
   last = positions.last() else return Totals { used, skipped: 0, free: periods.sum() }
-  last_period = last.last_period(lengths[positions.size - 1])
-  proof count_empty(periods, lengths, positions, last.date, last_period)
+  last_period = last.last_period(lessons[positions.size - 1].length)
+  proof count_empty(periods, lessons, positions, last.date, last_period)
   Totals {
     used,
     skipped: periods[..last.date].sum() + last_period - used,
@@ -114,10 +121,14 @@ pub fn totals(periods: [PeriodCount], lengths: [Length], positions: [Position]) 
 }
 
 // Whether these are positions for the first lessons that keep to P2.
-pub spec fn is_placement(periods: [PeriodCount], lengths: [Length], positions: [Position]) -> Bool {
-  positions.size <= lengths.size and every i, position in positions {
-    fits(periods, lengths[i], position.date, position.first_period)
-      and follows_previous(positions, lengths, i, position.date, position.first_period)
+pub spec fn is_placement(
+  periods: [PeriodCount],
+  lessons: [Request],
+  positions: [Position],
+) -> Bool {
+  positions.size <= lessons.size and every i, position in positions {
+    fits(periods, lessons[i], position.date, position.first_period)
+      and follows_previous(positions, lessons, i, position.date, position.first_period)
   }
 }
 
@@ -127,20 +138,20 @@ pub spec fn count_periods(periods: [PeriodCount], passes: fn(Int, Int) -> Bool) 
     .sum(date => range_list(1, periods[date] + 1).count(period => passes(date, period)))
 }
 
-pub spec fn is_occupied(lengths: [Length], positions: [Position], date: Int, period: Int) -> Bool {
+pub spec fn is_occupied(lessons: [Request], positions: [Position], date: Int, period: Int) -> Bool {
   any i, position in positions {
-    i < lengths.size
+    i < lessons.size
       and position.date == date
-      and position.first_period <= period < position.first_period + lengths[i]
+      and position.first_period <= period < position.first_period + lessons[i].length
   }
 }
 
-pub spec fn is_skipped(lengths: [Length], positions: [Position], date: Int, period: Int) -> Bool {
-  not is_occupied(lengths, positions, date, period) and has_later_lesson(positions, date, period)
+pub spec fn is_skipped(lessons: [Request], positions: [Position], date: Int, period: Int) -> Bool {
+  not is_occupied(lessons, positions, date, period) and has_later_lesson(positions, date, period)
 }
 
-pub spec fn is_free(lengths: [Length], positions: [Position], date: Int, period: Int) -> Bool {
-  not is_occupied(lengths, positions, date, period)
+pub spec fn is_free(lessons: [Request], positions: [Position], date: Int, period: Int) -> Bool {
+  not is_occupied(lessons, positions, date, period)
     and not has_later_lesson(positions, date, period)
 }
 

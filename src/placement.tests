@@ -1,24 +1,42 @@
 fn at(date: Int, first_period: Int) -> Position { Position { date, first_period } }
 
+fn without_waits(lengths: [Length]) -> List<Request> {
+  lengths.map(length => Request { length, not_before: 0 })
+}
+
+fn place_lengths(periods: [PeriodCount], lengths: [Length]) -> List<Position> {
+  place(periods, without_waits(lengths))
+}
+
 test "lessons share a date while they fit" {
-  expect place([4, 1], [1, 2, 1, 1]) == [at(0, 1), at(0, 2), at(0, 4), at(1, 1)]
+  expect place_lengths([4, 1], [1, 2, 1, 1]) == [at(0, 1), at(0, 2), at(0, 4), at(1, 1)]
 }
 
 test "a double lesson isn't split across dates, and its gap is never filled" {
-  expect place([3, 0, 1, 3], [2, 2, 1]) == [at(0, 1), at(3, 1), at(3, 3)]
+  expect place_lengths([3, 0, 1, 3], [2, 2, 1]) == [at(0, 1), at(3, 1), at(3, 3)]
 }
 
 test "a lesson that fits nowhere stops all the later ones" {
-  expect place([1, 1, 1], [1, 2, 1]) == [at(0, 1)]
+  expect place_lengths([1, 1, 1], [1, 2, 1]) == [at(0, 1)]
 }
 
 test "there may be no dates, or no lessons" {
-  expect place([], [1]).is_empty()
-  expect place([2], []).is_empty()
+  expect place_lengths([], [1]).is_empty()
+  expect place_lengths([2], []).is_empty()
+}
+
+fn from(not_before: Size) -> Request { Request { length: 1, not_before } }
+
+test "a lesson waits for its first date, and never goes back to it" {
+  expect place([2, 2, 2], [from(0), from(2), from(1)]) == [at(0, 1), at(2, 1), at(2, 2)]
+}
+
+test "a lesson that waits past the last date is unplaced" {
+  expect place([2, 2], [from(1), from(2), from(0)]) == [at(1, 1)]
 }
 
 fn totals_for(periods: [PeriodCount], lengths: [Length]) -> Totals {
-  totals(periods, lengths, place(periods, lengths))
+  totals(periods, without_waits(lengths), place_lengths(periods, lengths))
 }
 
 test "an empty period is skipped before the last lesson, and free after it" {

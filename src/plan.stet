@@ -1,4 +1,4 @@
-// Reads the teacher's plan: the term, the rotation, the dates off and the lessons.
+// Reads the teacher's plan: the term, the rotation, the dates off, the lessons and the waits.
 part proofs/plan
 
 import time { Date }
@@ -13,12 +13,15 @@ const byte_order_mark = "\u{feff}"
 pub type Rotation = List<PeriodCount> where 1 <= it.size <= 30
 pub data Lesson { length: Length, title: Text }
 
+// A line whose place in the list matters.
+pub type Item = lesson(Lesson) | wait(Date)
+
 pub data Plan {
   term: DateRange,
   rotation: Rotation,
   holidays: List<DateRange>,
   snow: List<DateRange>,
-  lessons: List<Lesson>,
+  items: List<Item>,
 }
 
 pub type Problem =
@@ -36,7 +39,7 @@ type Entry =
   | rotation(Rotation)
   | holiday(DateRange)
   | snow(DateRange)
-  | lesson(Lesson)
+  | item(Item)
 
 // Fails with the first Problem that applies, in the order that Problem lists them.
 pub fn parse(input: [u8]) -> Plan {
@@ -75,13 +78,13 @@ pub fn parse(input: [u8]) -> Plan {
       and rotations(entries) == [result.rotation]
       and holiday_ranges(entries) == result.holidays
       and snow_ranges(entries) == result.snow
-      and listed_lessons(entries) == result.lessons
+      and listed_items(entries) == result.items
   }
 
   proof lone_cr_stays_in_a_line(without_mark(input))
 
   var start: Date? = none, end: Date? = none, rotation: Rotation? = none
-  var holidays = List<DateRange>(), snow = List<DateRange>(), lessons = List<Lesson>()
+  var holidays = List<DateRange>(), snow = List<DateRange>(), items = List<Item>()
   for index, line in without_mark(input).lines() {
     invariant every i in 0..index { not is_malformed(entries, i) }
     invariant starts(entries[..index]) == if start is some(date) { [date] } else { [] }
@@ -89,7 +92,7 @@ pub fn parse(input: [u8]) -> Plan {
     invariant rotations(entries[..index]) == if rotation is some(counts) { [counts] } else { [] }
     invariant holiday_ranges(entries[..index]) == holidays
     invariant snow_ranges(entries[..index]) == snow
-    invariant listed_lessons(entries[..index]) == lessons
+    invariant listed_items(entries[..index]) == items
 
     malformed = Problem.malformed_line(index + 1)
     entry = parse_line(line) else fail malformed
@@ -101,7 +104,7 @@ pub fn parse(input: [u8]) -> Plan {
       :start(_) | :end(_) | :rotation(_) => fail malformed
       :holiday(range) => holidays.push(range)
       :snow(range) => snow.push(range)
-      :lesson(lesson) => lessons.push(lesson)
+      :item(item) => items.push(item)
     }
   }
 
@@ -109,7 +112,7 @@ pub fn parse(input: [u8]) -> Plan {
   last = end else fail Problem.missing_end
   counts = rotation else fail Problem.missing_rotation
   dates = DateRange.between(first, last) else fail Problem.end_before_start
-  Plan { term: dates, rotation: counts, holidays, snow, lessons }
+  Plan { term: dates, rotation: counts, holidays, snow, items }
 }
 
 fn without_mark(input: [u8]) -> [u8] {
@@ -139,7 +142,7 @@ spec fn is_malformed(entries: [Entry?], index: Int) -> Bool {
     :start(_) => not starts(entries[..index]).is_empty()
     :end(_) => not ends(entries[..index]).is_empty()
     :rotation(_) => not rotations(entries[..index]).is_empty()
-    :ignored | :holiday(_) | :snow(_) | :lesson(_) => false
+    :ignored | :holiday(_) | :snow(_) | :item(_) => false
   }
 }
 
@@ -163,8 +166,8 @@ spec fn snow_ranges(entries: [Entry?]) -> List<DateRange> {
   entries.filter_map(entry => if entry is some(:snow(range)) { some(range) } else { none })
 }
 
-spec fn listed_lessons(entries: [Entry?]) -> List<Lesson> {
-  entries.filter_map(entry => if entry is some(:lesson(lesson)) { some(lesson) } else { none })
+spec fn listed_items(entries: [Entry?]) -> List<Item> {
+  entries.filter_map(entry => if entry is some(:item(item)) { some(item) } else { none })
 }
 
 // This and the other parsers below return none for malformed text.
@@ -185,7 +188,8 @@ fn parse_line(line: [u8]) -> Entry? {
       :rotation(_) => first_field(line) == "rotation".bytes
       :holiday(_) => first_field(line) == "holiday".bytes
       :snow(_) => first_field(line) == "snow".bytes
-      :lesson(_) => first_field(line) == "lesson".bytes
+      :item(:lesson(_)) => first_field(line) == "lesson".bytes
+      :item(:wait(_)) => first_field(line) == "wait".bytes
     }
   }
 
@@ -204,7 +208,8 @@ fn parse_line(line: [u8]) -> Entry? {
     "rotation" => :rotation(try parse_rotation(rest))
     "holiday" => :holiday(try parse_range(rest))
     "snow" => :snow(try parse_range(rest))
-    "lesson" => :lesson(try parse_lesson(rest))
+    "lesson" => :item(:lesson(try parse_lesson(rest)))
+    "wait" => :item(:wait(try parse_date(rest)))
     else => none
   }
 }

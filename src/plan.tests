@@ -2,7 +2,12 @@ import ./model
 
 const header = "start 2025-09-01\nend 2025-09-05\nrotation 1 2\n"
 
-fn title_in(line: Str) -> Text { parse(header + line).lessons[0].title }
+fn lesson_in(line: Str) -> Lesson {
+  [:lesson(lesson)] = parse(header + line).items else panic("expected one lesson")
+  lesson
+}
+
+fn title_in(line: Str) -> Text { lesson_in(line).title }
 
 test "lines come in any order, among comments and blanks" {
   plan = parse(
@@ -13,7 +18,16 @@ test "lines come in any order, among comments and blanks" {
   expect plan.rotation == [0, 12, 3]
   expect plan.holidays.map(range => "{range.first} {range.last}") == ["2025-09-04 2025-09-04"]
   expect plan.snow.map(range => "{range.first} {range.last}") == ["2025-09-02 2025-09-03"]
-  expect plan.lessons == [Lesson { length: 2, title: "Lab" }, Lesson { length: 1, title: "Lab" }]
+  expect plan.items
+    == [:lesson(Lesson { length: 2, title: "Lab" }), :lesson(Lesson { length: 1, title: "Lab" })]
+}
+
+test "a wait keeps its place among the lessons, and may be outside the term" {
+  expect parse(header + "wait 2199-12-31\nlesson 1 Lab\n wait\t1900-01-01 ").items == [
+    :wait(Date { year: 2199, month: 12, day: 31 }),
+    :lesson(Lesson { length: 1, title: "Lab" }),
+    :wait(Date { year: 1900, month: 1, day: 1 }),
+  ]
 }
 
 test "a title loses only the blanks at its ends, and its line ending" {
@@ -32,7 +46,7 @@ test "a lone CR doesn't hide an earlier malformed line" {
 
 test "a number may have any count of leading zeros" {
   zeros = "0".repeat(100)
-  expect parse(header + "lesson {zeros}2 A").lessons[0].length == 2
+  expect lesson_in("lesson {zeros}2 A").length == 2
 }
 
 test "a rotation has up to 30 days" {
@@ -55,6 +69,8 @@ test "a wrong field count is malformed" {
     "snow",
     "lesson",
     "lesson 1 \t",
+    "wait",
+    "wait 2025-09-01 2025-09-02",
     "start 2025-09-01 2025-09-02",
     "end 2025-09-01 # note",
     "snow 2025-09-01 2025-09-02 2025-09-03",
@@ -85,7 +101,7 @@ test "a bad date is malformed" {
     "2025/09/01",
     "20250901",
   )
-  before = each("start", "end", "holiday", "snow", "snow 1900-01-01")
+  before = each("start", "end", "holiday", "snow", "snow 1900-01-01", "wait")
   expect parse("{before} {date}") fails :malformed_line(1)
 }
 

@@ -61,21 +61,21 @@ proof fn count_up_to(periods: [PeriodCount], end_date: Int, end_period: Int) {
 }
 
 // Each lesson adds a run of periods that no earlier one has.
-proof fn count_occupied(periods: [PeriodCount], lengths: [Length], positions: [Position]) {
-  require is_placement(periods, lengths, positions)
-  claim count_periods(periods, (date, period) => is_occupied(lengths, positions, date, period))
-    == lengths[..positions.size].sum()
+proof fn count_occupied(periods: [PeriodCount], lessons: [Request], positions: [Position]) {
+  require is_placement(periods, lessons, positions)
+  claim count_periods(periods, (date, period) => is_occupied(lessons, positions, date, period))
+    == lessons[..positions.size].sum(lesson => lesson.length)
 
   if positions.last() is some(last) {
     earlier = positions[..positions.size - 1]
     after = last.first_period - 1
-    through = after + lengths[earlier.size]
-    count_occupied(periods, lengths, earlier)
+    through = after + lessons[earlier.size].length
+    count_occupied(periods, lessons, earlier)
     count_run(periods, last.date, after, through)
     counts_add_up(
       periods,
-      (date, period) => is_occupied(lengths, positions, date, period),
-      (date, period) => is_occupied(lengths, earlier, date, period),
+      (date, period) => is_occupied(lessons, positions, date, period),
+      (date, period) => is_occupied(lessons, earlier, date, period),
       (date, period) => date == last.date and after < period <= through,
     )
   }
@@ -84,33 +84,35 @@ proof fn count_occupied(periods: [PeriodCount], lengths: [Length], positions: [P
 // The periods up to the last lesson's end are occupied or skipped, and the rest are free.
 proof fn count_empty(
   periods: [PeriodCount],
-  lengths: [Length],
+  lessons: [Request],
   positions: [Position],
   end_date: Int,
   end_period: Int,
 ) {
-  require is_placement(periods, lengths, positions)
+  require is_placement(periods, lessons, positions)
   require positions.last() is some(last)
     and end_date == last.date
-    and end_period == last.first_period + lengths[positions.size - 1] - 1
-  claim count_periods(periods, (date, period) => is_skipped(lengths, positions, date, period))
-    == periods[..end_date].sum() + end_period - lengths[..positions.size].sum()
-  claim count_periods(periods, (date, period) => is_free(lengths, positions, date, period))
+    and end_period == last.first_period + lessons[positions.size - 1].length - 1
+  claim count_periods(periods, (date, period) => is_skipped(lessons, positions, date, period))
+    == periods[..end_date].sum()
+      + end_period
+      - lessons[..positions.size].sum(lesson => lesson.length)
+  claim count_periods(periods, (date, period) => is_free(lessons, positions, date, period))
     == periods[end_date..].sum() - end_period
 
-  count_occupied(periods, lengths, positions)
+  count_occupied(periods, lessons, positions)
   count_up_to(periods, end_date, end_period)
   prove count_periods(periods, (_, _) => true) == periods.sum()
   counts_add_up(
     periods,
     (date, period) => is_up_to(date, period, end_date, end_period),
-    (date, period) => is_occupied(lengths, positions, date, period),
-    (date, period) => is_skipped(lengths, positions, date, period),
+    (date, period) => is_occupied(lessons, positions, date, period),
+    (date, period) => is_skipped(lessons, positions, date, period),
   )
   counts_add_up(
     periods,
     (_, _) => true,
     (date, period) => is_up_to(date, period, end_date, end_period),
-    (date, period) => is_free(lengths, positions, date, period),
+    (date, period) => is_free(lessons, positions, date, period),
   )
 }
