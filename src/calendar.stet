@@ -2,6 +2,7 @@
 part proofs/calendar
 
 import time { Date }
+import ./fixed { Bookings, FixedRequest, Target }
 import ./placement { PeriodCount, Position, Request, Totals }
 import ./plan { Item, Lesson, Plan }
 import ./term
@@ -57,12 +58,25 @@ fn first_turn_from(dates: [Turn], date: Date) -> Size {
   dates.partition_point(turn => turn.date < date)
 }
 
-// Returns what each lesson needs, given the waits above it.
+fn target_for(dates: [Turn], date: Date) -> Target {
+  at = first_turn_from(dates, date)
+  if at < dates.size and dates[at].date == date { :on(at) } else { :nowhere }
+}
+
+fn list_fixed_requests(items: [Item], dates: [Turn]) -> List<FixedRequest> {
+  items.filter_map(item => {
+    :fixed(date, lesson) = item else return none
+    some(FixedRequest { length: lesson.length, target: target_for(dates, date) })
+  })
+}
+
+// Returns what each ordinary lesson needs, given the waits above it.
 fn list_requests(items: [Item], dates: [Turn]) -> List<Request> {
   var requests = List<Request>(), not_before: Size = 0
   for item in items {
     match item {
       :lesson(lesson) => requests.push(Request { length: lesson.length, not_before })
+      :fixed(_, _) => {}
       :wait(date) => not_before = max(not_before, first_turn_from(dates, date))
     }
   }
@@ -70,16 +84,19 @@ fn list_requests(items: [Item], dates: [Turn]) -> List<Request> {
   requests
 }
 
-// A position's date is an index into `dates`. The lessons past the last position are unplaced.
-data Schedule { dates: List<Turn>, positions: List<Position>, totals: Totals }
+// A position's date is an index into `dates`. `positions` are the ordinary lessons', and those
+// past the last position are unplaced.
+data Schedule { dates: List<Turn>, fixed: Bookings, positions: List<Position>, totals: Totals }
 
 fn make_schedule(plan: Plan) -> Schedule {
   // The plan's lessons are placed in the plan's turns, so P2, P3 and R8 hold of the whole calendar.
   spec available = list_turns(plan).map(turn => turn.periods)
   spec wanted = list_requests(plan.items, list_turns(plan))
   claim result.dates == list_turns(plan)
-  claim result.positions == placement.place(available, wanted)
-  claim result.totals == placement.totals(available, wanted, result.positions)
+  claim result.fixed == fixed.place(available, list_fixed_requests(plan.items, result.dates))
+  claim result.positions == placement.place(available, result.fixed.reserved, wanted)
+  claim result.totals
+    == placement.totals(available, result.fixed.reserved, wanted, result.positions)
 
   // No lesson is on a weekend, a holiday, a snow day or a date outside the term.
   claim every position in result.positions {
@@ -93,7 +110,7 @@ fn make_schedule(plan: Plan) -> Schedule {
       and position.first_period + wanted[i].length - 1 <= plan.rotation[rotation_day - 1]
   }
 
-  // By the calendar, each lesson is over before any later one begins.
+  // By the calendar, each ordinary lesson is over before any later one begins.
   claim every later in 0..result.positions.size {
     every earlier in 0..later {
       first = result.positions[earlier]
@@ -109,10 +126,11 @@ fn make_schedule(plan: Plan) -> Schedule {
 
   dates = list_turns(plan)
   periods = dates.map(turn => turn.periods)
+  bookings = fixed.place(periods, list_fixed_requests(plan.items, dates))
   requests = list_requests(plan.items, dates)
-  positions = placement.place(periods, requests)
-  totals = placement.totals(periods, requests, positions)
-  Schedule { dates, positions, totals }
+  positions = placement.place(periods, bookings.reserved, requests)
+  totals = placement.totals(periods, bookings.reserved, requests, positions)
+  Schedule { dates, fixed: bookings, positions, totals }
 }
 
 spec fn is_school_open(plan: Plan, date: Date) -> Bool {
@@ -132,15 +150,19 @@ pub fn report(plan: Plan) -> Text {
       + totals_line(scheduled.totals)
 
   schedule = make_schedule(plan)
-  var output = "", lessons_above = 0
+  var output = "", ordinary_above = 0, fixed_above = 0
   for i, item in plan.items {
     // The lines so far are right. Without this, the proof takes a long search.
     invariant output.bytes == range_list(0, i).flat_map(done => lesson_line(plan, scheduled, done))
 
     match item {
       :lesson(lesson) => {
-        add_lesson_line(edit output, schedule.dates, lesson, schedule.positions.get(lessons_above))
-        lessons_above += 1
+        add_lesson_line(edit output, schedule.dates, lesson, schedule.positions.get(ordinary_above))
+        ordinary_above += 1
+      }
+      :fixed(_, lesson) => {
+        add_lesson_line(edit output, schedule.dates, lesson, schedule.fixed.positions[fixed_above])
+        fixed_above += 1
       }
       :wait(_) => {}
     }
@@ -161,10 +183,22 @@ fn add_lesson_line(edit output: Text, dates: [Turn], lesson: Lesson, placed: Pos
   }
 }
 
+spec fn count_ordinary(items: [Item]) -> Int { items.count(item => item is :lesson(_)) }
+spec fn count_fixed(items: [Item]) -> Int { items.count(item => item is :fixed(_, _)) }
+
+// Where the plan's item i is. It's none for an unplaced lesson, and for a wait.
+spec fn position_of(plan: Plan, schedule: Schedule, i: Int) -> Position? {
+  match plan.items[i] {
+    :lesson(_) => schedule.positions.get(count_ordinary(plan.items[..i]))
+    :fixed(_, _) => try schedule.fixed.positions.get(count_fixed(plan.items[..i]))
+    :wait(_) => none
+  }
+}
+
 spec fn lesson_line(plan: Plan, schedule: Schedule, i: Int) -> [u8] {
-  :lesson(lesson) = plan.items[i] else return []
-  position = schedule.positions.get(plan.items[..i].count(item => item is :lesson(_)))
-    else return "unplaced ".bytes + lesson.title.bytes + "\n"
+  :lesson(lesson) | :fixed(_, lesson) = plan.items[i] else return []
+  position =
+    position_of(plan, schedule, i) else return "unplaced ".bytes + lesson.title.bytes + "\n"
 
   first = position.first_period
   turn = schedule.dates[position.date]

@@ -53,6 +53,7 @@ fn draw_case(edit rng: Rng, dates: [ModelDate]) -> Case {
     lesson = topic(i, 1 + rng.below(2))
     items.push(match rng.below(8) {
       0 => :wait(date)
+      1..=4 => :fixed(date, lesson)
       else => :lesson(lesson)
     })
   }

@@ -17,6 +17,7 @@ pub const odd_fields: List<Text> = [
   "holiday",
   "snow",
   "lesson",
+  "fixed",
   "wait",
   "Snow",
   "LESSON",
@@ -62,6 +63,13 @@ fn draw_range(edit rng: Rng) -> List<Text> {
   if rng.below(8) == 0 { ends } else { ends.sorted() }
 }
 
+fn draw_lesson(edit rng: Rng) -> List<Text> {
+  [
+    pick(edit rng, ["1", "2", "002"]),
+    pick(edit rng, ["Lab", "Cell \t walls", "# 2", "Été 数 🧪", "\u{feff}Quiz"]),
+  ]
+}
+
 // Returns each line's fields.
 fn draw_lines(edit rng: Rng) -> List<List<Text>> {
   term = draw_range(edit rng)
@@ -72,17 +80,14 @@ fn draw_lines(edit rng: Rng) -> List<List<Text>> {
 
   var lines: List<List<Text>> = [["start", term[0]], ["end", term[1]], rotation]
   for _ in 0..rng.below(12) {
-    lines.push(match rng.below(9) {
+    lines.push(match rng.below(11) {
       0 => []
       1 => [pick(edit rng, ["#", "#start"]), pick(edit rng, odd_fields)]
       2 => [pick(edit rng, ["holiday", "snow"]), pick(edit rng, dates)]
       3 => [pick(edit rng, ["holiday", "snow"])] + draw_range(edit rng)
       4 => ["wait", pick(edit rng, dates)]
-      else => [
-        "lesson",
-        pick(edit rng, ["1", "2", "002"]),
-        pick(edit rng, ["Lab", "Cell \t walls", "# 2", "Été 数 🧪", "\u{feff}Quiz"]),
-      ]
+      5 | 6 => ["fixed", pick(edit rng, dates)] + draw_lesson(edit rng)
+      else => ["lesson"] + draw_lesson(edit rng)
     })
   }
 

@@ -137,6 +137,38 @@ test "lessons wait for the latest date above them, and a wait prints nothing" wi
   expect_run(input, CommandResult { stdout })
 }
 
+test "a wait doesn't hold back a fixed lesson" with scenarios {
+  input = "start 2025-09-01\nend 2025-09-09\nrotation 1 2\nlesson 1 Intro\nwait 2025-09-06\n"
+    + "wait 2025-09-02\nfixed 2025-09-03 1 Quiz\nlesson 1 Novel\nwait 2025-09-10\n"
+    + "lesson 1 Essay\n"
+  stdout = "2025-09-01 D1 1-1 Intro\n2025-09-03 D1 1-1 Quiz\n2025-09-08 D2 1-1 Novel\n"
+    + "unplaced Essay\nused 3 skipped 5 free 2\n"
+  expect_run(input, CommandResult { stdout })
+}
+
+test "a fixed lesson with no room on its date is unplaced, and stops no other" with scenarios {
+  input = "start 2025-09-01\nend 2025-09-08\nrotation 1 0 2\nholiday 2025-09-02\n"
+    + "snow 2025-08-29\nsnow 2025-09-02\nsnow 2025-09-06\nfixed 2025-09-02 1 Holiday\n"
+    + "fixed 2025-09-06 1 Saturday\nfixed 2025-08-29 1 Early\nfixed 2025-09-03 1 No class\n"
+    + "fixed 2025-09-04 1 Quiz\nfixed 2025-09-04 2 Too long\nfixed 2025-09-04 1 Talk\n"
+    + "lesson 1 Intro\n"
+  stdout = "unplaced Holiday\nunplaced Saturday\nunplaced Early\nunplaced No class\n"
+    + "2025-09-04 D3 1-1 Quiz\nunplaced Too long\n2025-09-04 D3 2-2 Talk\n"
+    + "2025-09-01 D1 1-1 Intro\nused 3 skipped 0 free 1\n"
+  expect_run(input, CommandResult { stdout })
+}
+
+test "a fixed lesson needs a title" with scenarios {
+  input = "start 2025-09-01\nend 2025-09-05\nrotation 1 2\nwait 2025-09-02\nfixed 2025-09-02 1\n"
+  expect_failure(input, 2, "malformed line 5")
+}
+
+test "a wait has just one date" with scenarios {
+  input = "start 2025-09-01\nend 2025-09-05\nrotation 1 2\nfixed 2025-09-02 1 Test\n"
+    + "lesson 1 Intro\nwait 2025-09-02 2025-09-03\n"
+  expect_failure(input, 2, "malformed line 6")
+}
+
 // Each input has to get the model's exit code, calendar and message.
 fn expect_agreement(inputs: [List<u8>]) {
   scenarios.run(main, autostart: false, () => {
@@ -150,6 +182,7 @@ fn expect_agreement(inputs: [List<u8>]) {
 const valid_plan: Text =
   "start 2025-09-01\r\nend 2025-09-30\nrotation 1 2 0\n# Été\nholiday 2025-09-02\n"
     + "snow 2025-09-04 2025-09-09\nwait 2025-09-15\nlesson 2 Lab work\n"
+    + "fixed 2025-09-08 1 Quiz\n"
 
 type Damage = change(u8) | insert(u8) | remove | cut_short
 

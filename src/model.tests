@@ -34,7 +34,7 @@ pub data Span { first: Int, last: Int }
 pub data ModelLesson { length: Int, title: Text }
 
 // The dates in these may be far from the term, so they're kept as text, which sorts as they do.
-pub type ModelItem = lesson(ModelLesson) | wait(Text)
+pub type ModelItem = lesson(ModelLesson) | fixed(Text, ModelLesson) | wait(Text)
 
 pub data Case {
   term: Span,
@@ -53,6 +53,7 @@ pub fn Case.input(self, dates: [ModelDate]) -> Text {
   for item in @items {
     text += match item {
       :lesson(lesson) => "lesson {lesson.length} {lesson.title}\n"
+      :fixed(date, lesson) => "fixed {date} {lesson.length} {lesson.title}\n"
       :wait(date) => "wait {date}\n"
     }
   }
@@ -81,36 +82,57 @@ fn Case.slots(self, dates: [ModelDate]) -> List<Slot> {
   slots
 }
 
-fn past_last_occupied(slots: [Slot]) -> Int {
-  if slots.find_last_where(slot => slot.is_occupied) is some(at) { at + 1 } else { 0 }
-}
-
-fn earliest_room(slots: [Slot], length: Int, above: [ModelItem]) -> Int? {
-  for at in past_last_occupied(slots)..slots.size {
-    if above.any(item => item is :wait(date) and slots[at].date < date) { continue }
-    if at + length <= slots.size and slots[at + length - 1].date == slots[at].date { return at }
+// Occupies the earliest `length` consecutive empty slots on one date, and returns the first's
+// index. `is_allowed` is asked about that index and that date.
+fn occupy(edit slots: List<Slot>, length: Int, is_allowed: fn(Int, Str) -> Bool) -> Int? {
+  for at in 0..slots.size - length + 1 {
+    has_room =
+      slots[at..at + length].all(slot => not slot.is_occupied and slot.date == slots[at].date)
+    if has_room and is_allowed(at, slots[at].date) {
+      for offset in 0..length { slots[at + offset].is_occupied = true }
+      return at
+    }
   }
 
   none
 }
 
+fn lesson_line(slots: [Slot], lesson: ModelLesson, place: Int?) -> Text {
+  at = place else return "unplaced {lesson.title}\n"
+  first = slots[at]
+  last = slots[at + lesson.length - 1]
+  "{first.date} D{first.day} {first.period}-{last.period} {lesson.title}\n"
+}
+
 pub fn Case.expected_output(self, dates: [ModelDate]) -> Text {
-  var slots = @slots(dates), output = "", is_stuck = false
+  // Each item's place is the index of its first slot.
+  var slots = @slots(dates), places: List<Int?> = List.filled(@items.size, none)
   for i, item in @items {
-    :lesson(ModelLesson { length, title }) = item else continue
-    if not is_stuck and earliest_room(slots, length, @items[..i]) is some(at) {
-      for offset in 0..length { slots[at + offset].is_occupied = true }
-      first = slots[at]
-      output += "{first.date} D{first.day} {first.period}-{slots[at + length - 1].period} {title}\n"
-    } else {
-      is_stuck = true
-      output += "unplaced {title}\n"
+    :fixed(own, lesson) = item else continue
+    places[i] = occupy(edit slots, lesson.length, (_, date) => date == own)
+  }
+
+  var end = 0  // Just past the last ordinary lesson.
+  for i, item in @items {
+    :lesson(lesson) = item else continue
+    first = occupy(edit slots, lesson.length, (at, date) => {
+      at >= end and not @items[..i].any(above => above is :wait(wait) and date < wait)
+    }) else break
+
+    places[i] = first
+    end = first + lesson.length
+  }
+
+  var output = ""
+  for i, item in @items {
+    if item is :lesson(lesson) | :fixed(_, lesson) {
+      output += lesson_line(slots, lesson, places[i])
     }
   }
 
   // Each of the term's periods is counted once, so agreeing with this also tests P4.
-  end = past_last_occupied(slots)
   used = slots.count(slot => slot.is_occupied)
   skipped = slots[..end].count(slot => not slot.is_occupied)
-  output + "used {used} skipped {skipped} free {slots[end..].size}\n"
+  free = slots[end..].count(slot => not slot.is_occupied)
+  output + "used {used} skipped {skipped} free {free}\n"
 }

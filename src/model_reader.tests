@@ -103,6 +103,11 @@ fn Reading.add_line(edit self, line: [u8]) -> Bool {
       title = line[spans[2].first..spans[spans.size - 1].last + 1].utf8_lossy()
       @items.push(:lesson(ModelLesson { length, title }))
     }
+    ["fixed", date, field, _, ..] if is_date(date) => {
+      length = read_number(field, 1, 2) else return false
+      title = line[spans[3].first..spans[spans.size - 1].last + 1].utf8_lossy()
+      @items.push(:fixed(date, ModelLesson { length, title }))
+    }
     ["wait", date] if is_date(date) => @items.push(:wait(date))
     else => return false
   }

@@ -5,7 +5,7 @@ fn without_waits(lengths: [Length]) -> List<Request> {
 }
 
 fn place_lengths(periods: [PeriodCount], lengths: [Length]) -> List<Position> {
-  place(periods, without_waits(lengths))
+  place(periods, periods.map(_ => 0), without_waits(lengths))
 }
 
 test "lessons share a date while they fit" {
@@ -28,15 +28,19 @@ test "there may be no dates, or no lessons" {
 fn from(not_before: Size) -> Request { Request { length: 1, not_before } }
 
 test "a lesson waits for its first date, and never goes back to it" {
-  expect place([2, 2, 2], [from(0), from(2), from(1)]) == [at(0, 1), at(2, 1), at(2, 2)]
+  expect place([2, 2, 2], [0, 0, 0], [from(0), from(2), from(1)]) == [at(0, 1), at(2, 1), at(2, 2)]
 }
 
 test "a lesson that waits past the last date is unplaced" {
-  expect place([2, 2], [from(1), from(2), from(0)]) == [at(1, 1)]
+  expect place([2, 2], [0, 0], [from(1), from(2), from(0)]) == [at(1, 1)]
+}
+
+test "lessons take the periods that fixed lessons leave" {
+  expect place([2, 2, 4], [1, 1, 1], without_waits([1, 2, 1])) == [at(0, 2), at(2, 2), at(2, 4)]
 }
 
 fn totals_for(periods: [PeriodCount], lengths: [Length]) -> Totals {
-  totals(periods, without_waits(lengths), place_lengths(periods, lengths))
+  totals(periods, periods.map(_ => 0), without_waits(lengths), place_lengths(periods, lengths))
 }
 
 test "an empty period is skipped before the last lesson, and free after it" {
@@ -46,6 +50,12 @@ test "an empty period is skipped before the last lesson, and free after it" {
 test "periods that only an unplaced lesson passed over are free" {
   expect totals_for([1, 1, 1], [1, 2, 1]) == Totals { used: 1, skipped: 0, free: 2 }
   expect totals_for([1, 1], [2]) == Totals { used: 0, skipped: 0, free: 2 }
+}
+
+test "a fixed lesson's periods are used, and make no empty period a skipped one" {
+  expect totals([2, 3, 2], [1, 1, 1], [from(1)], [at(1, 2)])
+    == Totals { used: 4, skipped: 1, free: 2 }
+  expect totals([2, 3, 2], [0, 0, 1], [], []) == Totals { used: 1, skipped: 0, free: 6 }
 }
 
 test "P4: the totals add up to the periods" (periods: List<PeriodCount>, lengths: List<Length>) {

@@ -14,7 +14,7 @@ pub type Rotation = List<PeriodCount> where 1 <= it.size <= 30
 pub data Lesson { length: Length, title: Text }
 
 // A line whose place in the list matters.
-pub type Item = lesson(Lesson) | wait(Date)
+pub type Item = lesson(Lesson) | fixed(Date, Lesson) | wait(Date)
 
 pub data Plan {
   term: DateRange,
@@ -189,6 +189,7 @@ fn parse_line(line: [u8]) -> Entry? {
       :holiday(_) => first_field(line) == "holiday".bytes
       :snow(_) => first_field(line) == "snow".bytes
       :item(:lesson(_)) => first_field(line) == "lesson".bytes
+      :item(:fixed(_, _)) => first_field(line) == "fixed".bytes
       :item(:wait(_)) => first_field(line) == "wait".bytes
     }
   }
@@ -209,6 +210,7 @@ fn parse_line(line: [u8]) -> Entry? {
     "holiday" => :holiday(try parse_range(rest))
     "snow" => :snow(try parse_range(rest))
     "lesson" => :item(:lesson(try parse_lesson(rest)))
+    "fixed" => :item(try parse_fixed(rest))
     "wait" => :item(:wait(try parse_date(rest)))
     else => none
   }
@@ -253,4 +255,9 @@ fn parse_lesson(text: Str) -> Lesson? {
   (field, title) = cut_field(text)
   length = try Length.of(try field.parse_digits(10))
   if title.is_empty() { none } else { Lesson { length, title } }
+}
+
+fn parse_fixed(text: Str) -> Item? {
+  (field, rest) = cut_field(text)
+  :fixed(try parse_date(field), try parse_lesson(rest))
 }

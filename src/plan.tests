@@ -30,6 +30,14 @@ test "a wait keeps its place among the lessons, and may be outside the term" {
   ]
 }
 
+test "a fixed lesson has a date, and then reads as an ordinary one" {
+  date = Date { year: 1900, month: 1, day: 1 }
+  expect parse(header + "fixed\t1900-01-01  02 Common \t test ").items
+    == [:fixed(date, Lesson { length: 2, title: "Common \t test" })]
+  length = each("0", "3", "+1", "a")
+  expect parse("fixed 2025-09-01 {length} A") fails :malformed_line(1)
+}
+
 test "a title loses only the blanks at its ends, and its line ending" {
   expect title_in("lesson\t1 \t Cell \t walls # 2 \t\r\n") == "Cell \t walls # 2"
   expect title_in("lesson 1 \u{a0}Été\u{c}\n") == "\u{a0}Été\u{c}"
@@ -69,6 +77,10 @@ test "a wrong field count is malformed" {
     "snow",
     "lesson",
     "lesson 1 \t",
+    "fixed",
+    "fixed 2025-09-01",
+    "fixed 2025-09-01 1 \t",
+    "fixed 1 A",
     "wait",
     "wait 2025-09-01 2025-09-02",
     "start 2025-09-01 2025-09-02",
@@ -103,6 +115,7 @@ test "a bad date is malformed" {
   )
   before = each("start", "end", "holiday", "snow", "snow 1900-01-01", "wait")
   expect parse("{before} {date}") fails :malformed_line(1)
+  expect parse("fixed {date} 1 A") fails :malformed_line(1)
 }
 
 test "each month from 1900 to 2199 has just its own days, and no other month has any" {

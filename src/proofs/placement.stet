@@ -61,21 +61,28 @@ proof fn count_up_to(periods: [PeriodCount], end_date: Int, end_period: Int) {
 }
 
 // Each lesson adds a run of periods that no earlier one has.
-proof fn count_occupied(periods: [PeriodCount], lessons: [Request], positions: [Position]) {
-  require is_placement(periods, lessons, positions)
-  claim count_periods(periods, (date, period) => is_occupied(lessons, positions, date, period))
-    == lessons[..positions.size].sum(lesson => lesson.length)
+proof fn count_occupied(
+  periods: [PeriodCount],
+  reserved: [PeriodCount],
+  lessons: [Request],
+  positions: [Position],
+) {
+  require is_placement(periods, reserved, lessons, positions)
+  claim count_periods(
+    periods,
+    (date, period) => is_occupied(reserved, lessons, positions, date, period),
+  ) == reserved.sum() + lessons[..positions.size].sum(lesson => lesson.length)
 
   if positions.last() is some(last) {
     earlier = positions[..positions.size - 1]
     after = last.first_period - 1
     through = after + lessons[earlier.size].length
-    count_occupied(periods, lessons, earlier)
+    count_occupied(periods, reserved, lessons, earlier)
     count_run(periods, last.date, after, through)
     counts_add_up(
       periods,
-      (date, period) => is_occupied(lessons, positions, date, period),
-      (date, period) => is_occupied(lessons, earlier, date, period),
+      (date, period) => is_occupied(reserved, lessons, positions, date, period),
+      (date, period) => is_occupied(reserved, lessons, earlier, date, period),
       (date, period) => date == last.date and after < period <= through,
     )
   }
@@ -84,35 +91,42 @@ proof fn count_occupied(periods: [PeriodCount], lessons: [Request], positions: [
 // The periods up to the last lesson's end are occupied or skipped, and the rest are free.
 proof fn count_empty(
   periods: [PeriodCount],
+  reserved: [PeriodCount],
   lessons: [Request],
   positions: [Position],
   end_date: Int,
   end_period: Int,
 ) {
-  require is_placement(periods, lessons, positions)
+  require is_placement(periods, reserved, lessons, positions)
   require positions.last() is some(last)
     and end_date == last.date
     and end_period == last.first_period + lessons[positions.size - 1].length - 1
-  claim count_periods(periods, (date, period) => is_skipped(lessons, positions, date, period))
+  claim count_periods(
+    periods,
+    (date, period) => is_skipped(reserved, lessons, positions, date, period),
+  )
     == periods[..end_date].sum()
       + end_period
+      - reserved[..end_date + 1].sum()
       - lessons[..positions.size].sum(lesson => lesson.length)
-  claim count_periods(periods, (date, period) => is_free(lessons, positions, date, period))
-    == periods[end_date..].sum() - end_period
+  claim count_periods(
+    periods,
+    (date, period) => is_free(reserved, lessons, positions, date, period),
+  ) == periods[end_date..].sum() - end_period - reserved[end_date + 1..].sum()
 
-  count_occupied(periods, lessons, positions)
+  count_occupied(periods, reserved, lessons, positions)
   count_up_to(periods, end_date, end_period)
   prove count_periods(periods, (_, _) => true) == periods.sum()
   counts_add_up(
     periods,
     (date, period) => is_up_to(date, period, end_date, end_period),
-    (date, period) => is_occupied(lessons, positions, date, period),
-    (date, period) => is_skipped(lessons, positions, date, period),
+    (date, period) => is_occupied(reserved, lessons, positions, date, period),
+    (date, period) => is_skipped(reserved, lessons, positions, date, period),
   )
   counts_add_up(
     periods,
     (_, _) => true,
     (date, period) => is_up_to(date, period, end_date, end_period),
-    (date, period) => is_free(lessons, positions, date, period),
+    (date, period) => is_free(reserved, lessons, positions, date, period),
   )
 }
