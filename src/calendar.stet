@@ -9,7 +9,7 @@ import ./term
 import ./turns
 
 // A date that takes a turn of the rotation.
-data Turn { date: Date, rotation_day: Int, periods: PeriodCount }
+data Turn { date: Date, rotation_day: Int, periods: PeriodCount, is_snow: Bool }
 
 fn list_turns(plan: Plan) -> List<Turn> {
   // R2: exactly the right dates take a turn, in order.
@@ -33,8 +33,9 @@ fn list_turns(plan: Plan) -> List<Turn> {
     invariant found.size == marks[..i].count(mark => mark is not :holiday)
 
     rotation_day = days[i] else continue
-    periods = if weekday.mark is :snow { 0 } else { plan.rotation[rotation_day - 1] }
-    found.push(Turn { date: weekday.date, rotation_day, periods })
+    is_snow = weekday.mark is :snow
+    periods = if is_snow { 0 } else { plan.rotation[rotation_day - 1] }
+    found.push(Turn { date: weekday.date, rotation_day, periods, is_snow })
   }
 
   proof turn_days_rise(plan)
@@ -47,9 +48,9 @@ spec fn turn_days(plan: Plan) -> List<Int> {
 
 spec fn follows_rotation(plan: Plan, dates: [Turn]) -> Bool {
   every i, turn in dates {
-    is_snow = term.is_covered(plan.snow, time.epoch_day(turn.date))
     turn.rotation_day == 1 + i % plan.rotation.size
-      and turn.periods == if is_snow { 0 } else { plan.rotation[turn.rotation_day - 1] }
+      and turn.is_snow == term.is_covered(plan.snow, time.epoch_day(turn.date))
+      and turn.periods == if turn.is_snow { 0 } else { plan.rotation[turn.rotation_day - 1] }
   }
 }
 
@@ -60,7 +61,8 @@ fn first_turn_from(dates: [Turn], date: Date) -> Size {
 
 fn target_for(dates: [Turn], date: Date) -> Target {
   at = first_turn_from(dates, date)
-  if at < dates.size and dates[at].date == date { :on(at) } else { :nowhere }
+  if at == dates.size or dates[at].date != date { return :nowhere }
+  if dates[at].is_snow { :after(at) } else { :on(at) }
 }
 
 fn list_fixed_requests(items: [Item], dates: [Turn]) -> List<FixedRequest> {
@@ -140,34 +142,45 @@ spec fn is_school_open(plan: Plan, date: Date) -> Bool {
     and (every range in plan.snow { date < range.first or range.last < date })
 }
 
-// Returns a line for each lesson, and then one for the totals.
+// Returns a line for each lesson, then the warnings, and then a line for the totals.
 pub fn report(plan: Plan) -> Text {
   // Every lesson is printed once, in order and with its title, and the text says what was
   // scheduled.
   spec scheduled = make_schedule(plan)
   claim result.bytes
     == range_list(0, plan.items.size).flat_map(i => lesson_line(plan, scheduled, i))
+      + range_list(0, plan.items.size).flat_map(i => warning_lines(plan, scheduled, i))
       + totals_line(scheduled.totals)
 
   schedule = make_schedule(plan)
-  var output = "", ordinary_above = 0, fixed_above = 0
+  var output = "", warnings = "", ordinary_above = 0, fixed_above = 0
   for i, item in plan.items {
     // The lines so far are right. Without this, the proof takes a long search.
     invariant output.bytes == range_list(0, i).flat_map(done => lesson_line(plan, scheduled, done))
+    invariant warnings.bytes
+      == range_list(0, i).flat_map(done => warning_lines(plan, scheduled, done))
 
     match item {
       :lesson(lesson) => {
         add_lesson_line(edit output, schedule.dates, lesson, schedule.positions.get(ordinary_above))
         ordinary_above += 1
       }
-      :fixed(_, lesson) => {
-        add_lesson_line(edit output, schedule.dates, lesson, schedule.fixed.positions[fixed_above])
+      :fixed(date, lesson) => {
+        placed = schedule.fixed.positions[fixed_above]
+        add_lesson_line(edit output, schedule.dates, lesson, placed)
+        if placed is some(position) {
+          if schedule.dates[position.date].date != date {
+            warnings.add("moved {date} {lesson.title}\n")
+          }
+        }
+
         fixed_above += 1
       }
       :wait(_) => {}
     }
   }
 
+  output.add(warnings)
   totals = schedule.totals
   output.add("used {totals.used} skipped {totals.skipped} free {totals.free}\n")
   output
@@ -212,6 +225,13 @@ spec fn lesson_line(plan: Plan, schedule: Schedule, i: Int) -> [u8] {
     + " "
     + lesson.title.bytes
     + "\n"
+}
+
+spec fn warning_lines(plan: Plan, schedule: Schedule, i: Int) -> [u8] {
+  :fixed(date, lesson) = plan.items[i] else return []
+  position = position_of(plan, schedule, i) else return []
+  if schedule.dates[position.date].date == date { return [] }
+  "moved ".bytes + time.date_text(date) + " " + lesson.title.bytes + "\n"
 }
 
 spec fn totals_line(totals: Totals) -> [u8] {

@@ -14,3 +14,26 @@ test "a lesson with too little room isn't moved, and stops no other" {
 test "a lesson whose date takes no turn is unplaced" {
   expect place([2], [FixedRequest { length: 1, target: :nowhere }]).positions == [none]
 }
+
+fn after(date: Size, length: Length) -> FixedRequest {
+  FixedRequest { length, target: :after(date) }
+}
+
+test "a moved lesson gives way to one on its own date, even one that's listed below it" {
+  expect place([0, 1, 1], [after(0, 1), on(1, 1)]).positions == [at(2, 1), at(1, 1)]
+}
+
+test "a moved single takes room that a double passed over" {
+  expect place([2, 0, 1, 2], [after(1, 2), after(1, 1), after(1, 1)]).positions
+    == [at(3, 1), at(2, 1), none]
+}
+
+test "a lesson moved from an early date takes room that later ones never saw" {
+  lessons = [after(2, 1), after(2, 1), after(0, 1), after(0, 1), after(0, 1)]
+  expect place([0, 1, 0, 1, 1, 1], lessons).positions
+    == [at(3, 1), at(4, 1), at(1, 1), at(5, 1), none]
+}
+
+test "snow on the last date leaves nowhere to move to" {
+  expect place([2, 0], [after(1, 1)]).positions == [none]
+}

@@ -169,6 +169,17 @@ test "a wait has just one date" with scenarios {
   expect_failure(input, 2, "malformed line 6")
 }
 
+test "a fixed lesson on a snow day moves to the first room that's left, with a warning"
+    with scenarios {
+  input = "start 2025-09-01\nend 2025-09-05\nrotation 1 2\nsnow 2025-09-02\n"
+    + "fixed 2025-09-02 1 Test\nfixed 2025-09-03 1 Trip\nlesson 1 Intro\nlesson 1 Cells\n"
+    + "lesson 2 Lab\n"
+  stdout = "2025-09-04 D2 1-1 Test\n2025-09-03 D1 1-1 Trip\n2025-09-01 D1 1-1 Intro\n"
+    + "2025-09-04 D2 2-2 Cells\nunplaced Lab\nmoved 2025-09-02 Test\n"
+    + "used 4 skipped 0 free 1\n"
+  expect_run(input, CommandResult { stdout })
+}
+
 // Each input has to get the model's exit code, calendar and message.
 fn expect_agreement(inputs: [List<u8>]) {
   scenarios.run(main, autostart: false, () => {

@@ -104,12 +104,26 @@ fn lesson_line(slots: [Slot], lesson: ModelLesson, place: Int?) -> Text {
   "{first.date} D{first.day} {first.period}-{last.period} {lesson.title}\n"
 }
 
+fn Case.is_snow_day(self, dates: [ModelDate], text: Str) -> Bool {
+  i = dates.find_where(date => date.text == text) else return false
+  dates[i].is_weekday
+    and @term.first <= i <= @term.last
+    and @snow.any(span => span.first <= i <= span.last)
+    and not @holidays.any(span => span.first <= i <= span.last)
+}
+
 pub fn Case.expected_output(self, dates: [ModelDate]) -> Text {
   // Each item's place is the index of its first slot.
   var slots = @slots(dates), places: List<Int?> = List.filled(@items.size, none)
   for i, item in @items {
     :fixed(own, lesson) = item else continue
     places[i] = occupy(edit slots, lesson.length, (_, date) => date == own)
+  }
+
+  for i, item in @items {
+    if item is :fixed(own, lesson) and @is_snow_day(dates, own) {
+      places[i] = occupy(edit slots, lesson.length, (_, date) => date > own)
+    }
   }
 
   var end = 0  // Just past the last ordinary lesson.
@@ -128,6 +142,12 @@ pub fn Case.expected_output(self, dates: [ModelDate]) -> Text {
     if item is :lesson(lesson) | :fixed(_, lesson) {
       output += lesson_line(slots, lesson, places[i])
     }
+  }
+
+  for i, item in @items {
+    :fixed(own, lesson) = item else continue
+    if places[i] is none { continue }
+    if @is_snow_day(dates, own) { output += "moved {own} {lesson.title}\n" }
   }
 
   // Each of the term's periods is counted once, so agreeing with this also tests P4.
