@@ -172,6 +172,9 @@ pub fn report(plan: Plan) -> Text {
           if schedule.dates[position.date].date != date {
             warnings.add("moved {date} {lesson.title}\n")
           }
+
+          behind = placement.count_behind(schedule.positions, ordinary_above, position)
+          if behind > 0 { warnings.add("behind {behind} {lesson.title}\n") }
         }
 
         fixed_above += 1
@@ -230,8 +233,18 @@ spec fn lesson_line(plan: Plan, schedule: Schedule, i: Int) -> [u8] {
 spec fn warning_lines(plan: Plan, schedule: Schedule, i: Int) -> [u8] {
   :fixed(date, lesson) = plan.items[i] else return []
   position = position_of(plan, schedule, i) else return []
-  if schedule.dates[position.date].date == date { return [] }
-  "moved ".bytes + time.date_text(date) + " " + lesson.title.bytes + "\n"
+  behind = range_list(0, i).count(above => is_behind(plan, schedule, above, position))
+  moved_line = "moved ".bytes + time.date_text(date) + " " + lesson.title.bytes + "\n"
+  behind_line = "behind ".bytes + signed_decimal(behind) + " " + lesson.title.bytes + "\n"
+  (if schedule.dates[position.date].date != date { moved_line } else { [] })
+    + (if behind > 0 { behind_line } else { [] })
+}
+
+// R11: whether the plan's item i is an ordinary lesson that's unplaced, or placed after `deadline`.
+spec fn is_behind(plan: Plan, schedule: Schedule, i: Int, deadline: Position) -> Bool {
+  if plan.items.get(i) is not some(:lesson(_)) { return false }
+  position = position_of(plan, schedule, i) else return true
+  (position.date, position.first_period) > (deadline.date, deadline.first_period)
 }
 
 spec fn totals_line(totals: Totals) -> [u8] {

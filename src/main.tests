@@ -180,6 +180,32 @@ test "a fixed lesson on a snow day moves to the first room that's left, with a w
   expect_run(input, CommandResult { stdout })
 }
 
+test "a lesson later on a fixed lesson's date is behind it" with scenarios {
+  input = "start 2025-09-01\nend 2025-09-05\nrotation 1 2\nlesson 1 Intro\nlesson 1 Cells\n"
+    + "fixed 2025-09-02 1 Common  test\nlesson 2 Lab\n"
+  stdout = "2025-09-01 D1 1-1 Intro\n2025-09-02 D2 2-2 Cells\n2025-09-02 D2 1-1 Common  test\n"
+    + "2025-09-04 D2 1-2 Lab\nbehind 1 Common  test\nused 5 skipped 1 free 1\n"
+  expect_run(input, CommandResult { stdout })
+}
+
+test "unplaced lessons are behind, and a last-day exam leaves free periods free" with scenarios {
+  input = "start 2025-09-01\nend 2025-09-05\nrotation 1\nlesson 1 Intro\nlesson 2 Lab\n"
+    + "lesson 1 Review\nfixed 2025-09-05 1 Exam\n"
+  stdout = "2025-09-01 D1 1-1 Intro\nunplaced Lab\nunplaced Review\n2025-09-05 D1 1-1 Exam\n"
+    + "behind 2 Exam\nused 2 skipped 0 free 3\n"
+  expect_run(input, CommandResult { stdout })
+}
+
+test "moved lessons needn't stay in order, and each has its warnings together" with scenarios {
+  input = "start 2025-09-01\nend 2025-09-05\nrotation 1 0 1 2\nlesson 1 Intro\nlesson 1 Cells\n"
+    + "fixed 2025-09-02 2 Practical\nfixed 2025-09-02 1 Quiz\nfixed 2025-09-02 2 Retake\n"
+    + "snow 2025-09-02\n"
+  stdout = "2025-09-01 D1 1-1 Intro\n2025-09-05 D1 1-1 Cells\n2025-09-04 D4 1-2 Practical\n"
+    + "2025-09-03 D3 1-1 Quiz\nunplaced Retake\nmoved 2025-09-02 Practical\n"
+    + "behind 1 Practical\nmoved 2025-09-02 Quiz\nbehind 1 Quiz\nused 5 skipped 0 free 0\n"
+  expect_run(input, CommandResult { stdout })
+}
+
 // Each input has to get the model's exit code, calendar and message.
 fn expect_agreement(inputs: [List<u8>]) {
   scenarios.run(main, autostart: false, () => {
@@ -254,6 +280,8 @@ test "drawn plans reach every outcome, and agree with the model on each" with sc
   for part in [" D1 ", " D2 ", "unplaced "] {
     expect runs.count(run => run.stdout.contains(part)) >= 50
   }
+
+  for warning in ["\nmoved ", "\nbehind "] { expect runs.any(run => run.stdout.contains(warning)) }
 }
 
 // Drawn plans can miss one pairing, such as a misspelled keyword on a line that's otherwise right.

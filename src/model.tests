@@ -146,8 +146,15 @@ pub fn Case.expected_output(self, dates: [ModelDate]) -> Text {
 
   for i, item in @items {
     :fixed(own, lesson) = item else continue
-    if places[i] is none { continue }
+    at = places[i] else continue
     if @is_snow_day(dates, own) { output += "moved {own} {lesson.title}\n" }
+    var behind = 0
+    for above in 0..i {
+      is_taught = places[above] is some(taught) and taught < at
+      if @items[above] is :lesson(_) and not is_taught { behind += 1 }
+    }
+
+    if behind > 0 { output += "behind {behind} {lesson.title}\n" }
   }
 
   // Each of the term's periods is counted once, so agreeing with this also tests P4.

@@ -10,6 +10,10 @@ pub data Position { date: Int, first_period: Int }
 
 pub fn Position.last_period(self, length: Length) -> Int { @first_period + length - 1 }
 
+fn Position.is_after(self, other: Position) -> Bool {
+  @date > other.date or (@date == other.date and @first_period > other.first_period)
+}
+
 // What a lesson needs. `not_before` is the first date that it may have, and may be past the last.
 pub data Request { length: Length, not_before: Size }
 
@@ -103,6 +107,13 @@ spec fn follows_previous(
   previous = positions[lesson - 1]
   date > previous.date
     or (date == previous.date and period >= previous.first_period + lessons[lesson - 1].length)
+}
+
+// Counts those of the first `listed` lessons that are unplaced or begin after `deadline`.
+// `positions` is what `place` returned, so they're in order.
+pub fn count_behind(positions: [Position], listed: Size, deadline: Position) -> Int {
+  listed
+    - positions.first_items(listed).partition_point(position => not position.is_after(deadline))
 }
 
 pub data Totals { used: Int, skipped: Int, free: Int }

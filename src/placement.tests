@@ -39,6 +39,13 @@ test "lessons take the periods that fixed lessons leave" {
   expect place([2, 2, 4], [1, 1, 1], without_waits([1, 2, 1])) == [at(0, 2), at(2, 2), at(2, 4)]
 }
 
+test "a lesson is behind if it's unplaced or later, even on the same date" {
+  positions = [at(0, 1), at(1, 2), at(3, 1)]
+  expect [0, 1, 2, 3, 5].map(listed => count_behind(positions, Size(listed), at(1, 1)))
+    == [0, 0, 1, 2, 4]
+  expect count_behind(positions, 3, at(4, 1)) == 0
+}
+
 fn totals_for(periods: [PeriodCount], lengths: [Length]) -> Totals {
   totals(periods, periods.map(_ => 0), without_waits(lengths), place_lengths(periods, lengths))
 }
