@@ -4,7 +4,7 @@ part proofs/calendar
 import time { Date }
 import ./fixed { Bookings, FixedRequest, Target }
 import ./placement { PeriodCount, Position, Request, Totals }
-import ./plan { Item, Lesson, Plan }
+import ./plan { FixedLesson, Item, Lesson, Plan }
 import ./term
 import ./turns
 
@@ -65,20 +65,16 @@ fn target_for(dates: [Turn], date: Date) -> Target {
   if dates[at].is_snow { :after(at) } else { :on(at) }
 }
 
-fn list_fixed_requests(items: [Item], dates: [Turn]) -> List<FixedRequest> {
-  items.filter_map(item => {
-    :fixed(date, lesson) = item else return none
-    some(FixedRequest { length: lesson.length, target: target_for(dates, date) })
-  })
-}
+// What each lesson needs. Each kind is listed in input order.
+data Requests { ordinary: List<Request>, fixed: List<FixedRequest> }
 
-// Returns what each ordinary lesson needs, given the waits above it.
-fn list_requests(items: [Item], dates: [Turn]) -> List<Request> {
-  var requests = List<Request>(), not_before: Size = 0
+fn list_requests(items: [Item], dates: [Turn]) -> Requests {
+  var requests = Requests { ordinary: [], fixed: [] }, not_before: Size = 0
   for item in items {
     match item {
-      :lesson(lesson) => requests.push(Request { length: lesson.length, not_before })
-      :fixed(_, _) => {}
+      :lesson(lesson) => requests.ordinary.push(Request { length: lesson.length, not_before })
+      :fixed(FixedLesson { date, lesson }) =>
+        requests.fixed.push(FixedRequest { length: lesson.length, target: target_for(dates, date) })
       :wait(date) => not_before = max(not_before, first_turn_from(dates, date))
     }
   }
@@ -95,10 +91,10 @@ fn make_schedule(plan: Plan) -> Schedule {
   spec available = list_turns(plan).map(turn => turn.periods)
   spec wanted = list_requests(plan.items, list_turns(plan))
   claim result.dates == list_turns(plan)
-  claim result.fixed == fixed.place(available, list_fixed_requests(plan.items, result.dates))
-  claim result.positions == placement.place(available, result.fixed.reserved, wanted)
+  claim result.fixed == fixed.place(available, wanted.fixed)
+  claim result.positions == placement.place(available, result.fixed.reserved, wanted.ordinary)
   claim result.totals
-    == placement.totals(available, result.fixed.reserved, wanted, result.positions)
+    == placement.totals(available, result.fixed.reserved, wanted.ordinary, result.positions)
 
   // No lesson is on a weekend, a holiday, a snow day or a date outside the term.
   claim every position in result.positions {
@@ -109,7 +105,7 @@ fn make_schedule(plan: Plan) -> Schedule {
   claim every i, position in result.positions {
     rotation_day = result.dates[position.date].rotation_day
     1 <= position.first_period
-      and position.first_period + wanted[i].length - 1 <= plan.rotation[rotation_day - 1]
+      and position.first_period + wanted.ordinary[i].length - 1 <= plan.rotation[rotation_day - 1]
   }
 
   // By the calendar, each ordinary lesson is over before any later one begins.
@@ -119,7 +115,7 @@ fn make_schedule(plan: Plan) -> Schedule {
       second = result.positions[later]
       result.dates[first.date].date < result.dates[second.date].date
         or (first.date == second.date
-          and first.first_period + wanted[earlier].length <= second.first_period)
+          and first.first_period + wanted.ordinary[earlier].length <= second.first_period)
     }
   }
 
@@ -128,10 +124,10 @@ fn make_schedule(plan: Plan) -> Schedule {
 
   dates = list_turns(plan)
   periods = dates.map(turn => turn.periods)
-  bookings = fixed.place(periods, list_fixed_requests(plan.items, dates))
   requests = list_requests(plan.items, dates)
-  positions = placement.place(periods, bookings.reserved, requests)
-  totals = placement.totals(periods, bookings.reserved, requests, positions)
+  bookings = fixed.place(periods, requests.fixed)
+  positions = placement.place(periods, bookings.reserved, requests.ordinary)
+  totals = placement.totals(periods, bookings.reserved, requests.ordinary, positions)
   Schedule { dates, fixed: bookings, positions, totals }
 }
 
@@ -165,7 +161,7 @@ pub fn report(plan: Plan) -> Text {
         add_lesson_line(edit output, schedule.dates, lesson, schedule.positions.get(ordinary_above))
         ordinary_above += 1
       }
-      :fixed(date, lesson) => {
+      :fixed(FixedLesson { date, lesson }) => {
         placed = schedule.fixed.positions[fixed_above]
         add_lesson_line(edit output, schedule.dates, lesson, placed)
         if placed is some(position) {
@@ -200,19 +196,19 @@ fn add_lesson_line(edit output: Text, dates: [Turn], lesson: Lesson, placed: Pos
 }
 
 spec fn count_ordinary(items: [Item]) -> Int { items.count(item => item is :lesson(_)) }
-spec fn count_fixed(items: [Item]) -> Int { items.count(item => item is :fixed(_, _)) }
+spec fn count_fixed(items: [Item]) -> Int { items.count(item => item is :fixed(_)) }
 
 // Where the plan's item i is. It's none for an unplaced lesson, and for a wait.
 spec fn position_of(plan: Plan, schedule: Schedule, i: Int) -> Position? {
   match plan.items[i] {
     :lesson(_) => schedule.positions.get(count_ordinary(plan.items[..i]))
-    :fixed(_, _) => try schedule.fixed.positions.get(count_fixed(plan.items[..i]))
+    :fixed(_) => try schedule.fixed.positions.get(count_fixed(plan.items[..i]))
     :wait(_) => none
   }
 }
 
 spec fn lesson_line(plan: Plan, schedule: Schedule, i: Int) -> [u8] {
-  :lesson(lesson) | :fixed(_, lesson) = plan.items[i] else return []
+  :lesson(lesson) | :fixed(FixedLesson { lesson, .. }) = plan.items[i] else return []
   position =
     position_of(plan, schedule, i) else return "unplaced ".bytes + lesson.title.bytes + "\n"
 
@@ -231,7 +227,7 @@ spec fn lesson_line(plan: Plan, schedule: Schedule, i: Int) -> [u8] {
 }
 
 spec fn warning_lines(plan: Plan, schedule: Schedule, i: Int) -> [u8] {
-  :fixed(date, lesson) = plan.items[i] else return []
+  :fixed(FixedLesson { date, lesson }) = plan.items[i] else return []
   position = position_of(plan, schedule, i) else return []
   behind = range_list(0, i).count(above => is_behind(plan, schedule, above, position))
   moved_line = "moved ".bytes + time.date_text(date) + " " + lesson.title.bytes + "\n"

@@ -13,8 +13,11 @@ const byte_order_mark = "\u{feff}"
 pub type Rotation = List<PeriodCount> where 1 <= it.size <= 30
 pub data Lesson { length: Length, title: Text }
 
-// A line whose place in the list matters.
-pub type Item = lesson(Lesson) | fixed(Date, Lesson) | wait(Date)
+pub data FixedLesson { date: Date, lesson: Lesson }
+
+// A line whose place in the list matters. A fixed lesson is behind a pointer, since it would
+// otherwise make every item larger, and a long plan of ordinary lessons slower.
+pub type Item = lesson(Lesson) | fixed(Frozen<FixedLesson>) | wait(Date)
 
 pub data Plan {
   term: DateRange,
@@ -189,7 +192,7 @@ fn parse_line(line: [u8]) -> Entry? {
       :holiday(_) => first_field(line) == "holiday".bytes
       :snow(_) => first_field(line) == "snow".bytes
       :item(:lesson(_)) => first_field(line) == "lesson".bytes
-      :item(:fixed(_, _)) => first_field(line) == "fixed".bytes
+      :item(:fixed(_)) => first_field(line) == "fixed".bytes
       :item(:wait(_)) => first_field(line) == "wait".bytes
     }
   }
@@ -259,5 +262,5 @@ fn parse_lesson(text: Str) -> Lesson? {
 
 fn parse_fixed(text: Str) -> Item? {
   (field, rest) = cut_field(text)
-  :fixed(try parse_date(field), try parse_lesson(rest))
+  :fixed(Frozen.of(FixedLesson { date: try parse_date(field), lesson: try parse_lesson(rest) }))
 }

@@ -32,8 +32,9 @@ test "a wait keeps its place among the lessons, and may be outside the term" {
 
 test "a fixed lesson has a date, and then reads as an ordinary one" {
   date = Date { year: 1900, month: 1, day: 1 }
+  lesson = Lesson { length: 2, title: "Common \t test" }
   expect parse(header + "fixed\t1900-01-01  02 Common \t test ").items
-    == [:fixed(date, Lesson { length: 2, title: "Common \t test" })]
+    == [:fixed(Frozen.of(FixedLesson { date, lesson }))]
   length = each("0", "3", "+1", "a")
   expect parse("fixed 2025-09-01 {length} A") fails :malformed_line(1)
 }
