@@ -25,6 +25,27 @@ awk 'BEGIN {
 }' | "$PROGRAM" > out
 printf '2199-12-31 D2 1-2 Last\nused 2 skipped 1 free 0\n' | diff - out
 
+# Snow takes the first date and the exam the last. Each quiz has to pass all the dates that earlier
+# ones filled, and each is below all the ordinary lessons, so plain searches would take minutes.
+awk 'BEGIN {
+  print "start 1900-01-01\nend 2199-12-31\nrotation 12\nsnow 1900-01-01"
+  for (i = 1; i <= 250000; i++) print "wait 2100-01-01\nlesson 1 Topic " i
+  for (i = 1; i <= 500000; i++) print "fixed 1900-01-01 1 Quiz " i
+  print "fixed 2199-12-31 2 Exam"
+}' | "$PROGRAM" > out
+cat > expected <<'END'
+2100-01-01 D1 1-1 Topic 1
+2179-11-10 D1 4-4 Topic 250000
+1900-01-02 D1 1-1 Quiz 1
+2059-09-17 D1 8-8 Quiz 500000
+2199-12-31 D1 1-2 Exam
+moved 1900-01-01 Quiz 1
+behind 250000 Quiz 1
+behind 250000 Quiz 500000
+used 750002 skipped 126136 free 63054
+END
+sed -n '1p; 250000,250001p; 750000,750003p; 1750001,$p' out | diff expected -
+
 title() { head -c 20000000 /dev/zero | tr '\0' x; }
 { printf 'start 2025-09-01\nend 2025-09-01\nrotation 1\nlesson 1 '; title; } | "$PROGRAM" > out
 { printf '2025-09-01 D1 1-1 '; title; printf '\nused 1 skipped 0 free 0\n'; } | cmp - out
