@@ -144,11 +144,12 @@ pub fn totals(
   claim result.used + result.skipped + result.free == periods.sum()
 
   proof count_occupied(periods, reserved, lessons, positions)
+  proof count_all(periods, reserved, lessons, positions)
   ordinary = lessons[..positions.size].sum(lesson => lesson.length)
   used = reserved.sum() + ordinary
   last = positions.last() else return Totals { used, skipped: 0, free: periods.sum() - used }
   last_period = last.last_period(lessons[positions.size - 1].length)
-  proof count_empty(periods, reserved, lessons, positions, last.date, last_period)
+  proof count_free(periods, reserved, lessons, positions, last.date, last_period)
   skipped = periods[..last.date].sum() + last_period - reserved[..last.date + 1].sum() - ordinary
   Totals { used, skipped, free: periods.sum() - used - skipped }
 }

@@ -60,6 +60,27 @@ proof fn count_up_to(periods: [PeriodCount], end_date: Int, end_period: Int) {
   )
 }
 
+proof fn count_reserved_from(periods: [PeriodCount], reserved: [PeriodCount], from: Int) {
+  require is_within(periods, reserved), 0 <= from <= periods.size
+  claim count_periods(
+    periods,
+    (date, period) => date >= from and is_reserved(reserved, date, period),
+  ) == reserved[from..].sum()
+  decreases periods.size - from
+
+  if from < periods.size {
+    through = reserved[from]
+    count_reserved_from(periods, reserved, from + 1)
+    count_run(periods, from, 0, through)
+    counts_add_up(
+      periods,
+      (date, period) => date >= from and is_reserved(reserved, date, period),
+      (date, period) => date >= from + 1 and is_reserved(reserved, date, period),
+      (date, period) => date == from and 0 < period <= through,
+    )
+  }
+}
+
 // Each lesson adds a run of periods that no earlier one has.
 proof fn count_occupied(
   periods: [PeriodCount],
@@ -85,11 +106,50 @@ proof fn count_occupied(
       (date, period) => is_occupied(reserved, lessons, earlier, date, period),
       (date, period) => date == last.date and after < period <= through,
     )
+  } else {
+    count_reserved_from(periods, reserved, 0)
   }
 }
 
-// The periods up to the last lesson's end are occupied or skipped, and the rest are free.
-proof fn count_empty(
+// Each period is occupied, skipped or free.
+proof fn count_all(
+  periods: [PeriodCount],
+  reserved: [PeriodCount],
+  lessons: [Request],
+  positions: [Position],
+) {
+  claim count_periods(
+    periods,
+    (date, period) => is_occupied(reserved, lessons, positions, date, period),
+  )
+      + count_periods(
+        periods,
+        (date, period) => is_skipped(reserved, lessons, positions, date, period),
+      )
+      + count_periods(
+        periods,
+        (date, period) => is_free(reserved, lessons, positions, date, period),
+      )
+    == periods.sum()
+
+  prove count_periods(periods, (_, _) => true) == periods.sum()
+
+  counts_add_up(
+    periods,
+    (_, _) => true,
+    (date, period) => is_occupied(reserved, lessons, positions, date, period),
+    (date, period) => not is_occupied(reserved, lessons, positions, date, period),
+  )
+  counts_add_up(
+    periods,
+    (date, period) => not is_occupied(reserved, lessons, positions, date, period),
+    (date, period) => is_skipped(reserved, lessons, positions, date, period),
+    (date, period) => is_free(reserved, lessons, positions, date, period),
+  )
+}
+
+// The periods past the last ordinary lesson's end are free, unless a later date reserves them.
+proof fn count_free(
   periods: [PeriodCount],
   reserved: [PeriodCount],
   lessons: [Request],
@@ -103,30 +163,22 @@ proof fn count_empty(
     and end_period == last.first_period + lessons[positions.size - 1].length - 1
   claim count_periods(
     periods,
-    (date, period) => is_skipped(reserved, lessons, positions, date, period),
-  )
-    == periods[..end_date].sum()
-      + end_period
-      - reserved[..end_date + 1].sum()
-      - lessons[..positions.size].sum(lesson => lesson.length)
-  claim count_periods(
-    periods,
     (date, period) => is_free(reserved, lessons, positions, date, period),
   ) == periods[end_date..].sum() - end_period - reserved[end_date + 1..].sum()
 
-  count_occupied(periods, reserved, lessons, positions)
+  count_reserved_from(periods, reserved, end_date + 1)
   count_up_to(periods, end_date, end_period)
   prove count_periods(periods, (_, _) => true) == periods.sum()
   counts_add_up(
     periods,
+    (_, _) => true,
     (date, period) => is_up_to(date, period, end_date, end_period),
-    (date, period) => is_occupied(reserved, lessons, positions, date, period),
-    (date, period) => is_skipped(reserved, lessons, positions, date, period),
+    (date, period) => not is_up_to(date, period, end_date, end_period),
   )
   counts_add_up(
     periods,
-    (_, _) => true,
-    (date, period) => is_up_to(date, period, end_date, end_period),
+    (date, period) => not is_up_to(date, period, end_date, end_period),
+    (date, period) => date >= end_date + 1 and is_reserved(reserved, date, period),
     (date, period) => is_free(reserved, lessons, positions, date, period),
   )
 }
