@@ -1,5 +1,7 @@
 // Places the fixed lessons, which is done before any ordinary lesson is looked at. A date here is
 // an index into the list of period counts.
+part proofs/fixed
+
 import ./placement { Length, PeriodCount, Position }
 
 // Where a fixed lesson may go.
@@ -15,26 +17,146 @@ pub data Bookings { positions: List<Position?>, reserved: List<PeriodCount> }
 
 // Item i of the result's positions is lesson i's, and is none if it's unplaced.
 pub fn place(periods: [PeriodCount], lessons: [FixedRequest]) -> Bookings {
+  proved require every lesson in lessons {
+    if lesson.target is :after(date) { date < periods.size }
+  }
+
+  // R6 and R9: each lesson gets the earliest position that's open to it, or none if there's none.
+  claim result.positions.size == lessons.size
+  claim every i in 0..lessons.size { is_earliest(periods, lessons, result.positions, i) }
+
+  // The periods that ordinary lessons are told to leave alone are just those that fixed ones have.
+  claim placement.is_within(periods, result.reserved) and is_reserved_exactly(lessons, result)
+
+  claim never panics
+  claim terminates
+
   var bookings = Bookings {
     positions: List.filled(lessons.size, none),
     reserved: List.filled(periods.size, 0),
   }
 
   for i, lesson in lessons {
+    invariant is_done_up_to(periods, lessons, bookings, i)
+
+    spec before = bookings
     if lesson.target is :on(date) and has_room(periods, bookings.reserved, date, lesson.length) {
       bookings.book(i, date, lesson.length)
+      proof book_earliest(periods, lessons, before, bookings, i, date)
+    } else {
+      prove if lesson.target is not :after(_) {
+        is_done_up_to(periods, lessons, bookings, i + 1)
+      } by {
+        leave_unplaced(periods, lessons, bookings, i)
+      }
     }
   }
 
   var searches = [RoomSearch.new(periods.size, 1), RoomSearch.new(periods.size, 2)]
   for i, lesson in lessons {
+    invariant is_done_up_to(periods, lessons, bookings, lessons.size + i)
+    invariant searches[0].length == 1 and searches[0].is_sound(periods, bookings.reserved)
+    invariant searches[1].length == 2 and searches[1].is_sound(periods, bookings.reserved)
+
     :after(snow_day) = lesson.target else continue
-    date =
-      searches[lesson.length - 1].first_after(periods, bookings.reserved, snow_day) else continue
-    bookings.book(i, date, lesson.length)
+    spec before = bookings
+    if searches[lesson.length - 1].first_after(periods, bookings.reserved, snow_day) is some(date) {
+      bookings.book(i, date, lesson.length)
+      proof book_earliest(periods, lessons, before, bookings, i, date)
+    } else {
+      proof leave_unplaced(periods, lessons, bookings, i)
+    }
   }
 
   bookings
+}
+
+// Lessons are placed in the order of their steps, so those to be moved come after all the others.
+pub spec fn step_of(lessons: [FixedRequest], i: Int) -> Int {
+  if lessons[i].target is :after(_) { lessons.size + i } else { i }
+}
+
+pub spec fn allows(target: Target, date: Int) -> Bool {
+  match target {
+    :on(own) => date == own
+    :after(own) => date > own
+    :nowhere => false
+  }
+}
+
+// Whether lesson i has any of this date's periods from `first` through `last`.
+pub spec fn overlaps(
+  lessons: [FixedRequest],
+  positions: [Position?],
+  i: Int,
+  date: Int,
+  first: Int,
+  last: Int,
+) -> Bool {
+  0 <= i < lessons.size
+    and i < positions.size
+    and positions[i] is some(position)
+    and position.date == date
+    and position.first_period <= last
+    and first < position.first_period + lessons[i].length
+}
+
+// Whether lesson i may have this date, which has its periods from `first` on, and no lesson that's
+// placed before it has any of them.
+pub spec fn is_open(
+  periods: [PeriodCount],
+  lessons: [FixedRequest],
+  positions: [Position?],
+  i: Int,
+  date: Int,
+  first: Int,
+) -> Bool {
+  last = first + lessons[i].length - 1
+  0 <= date < periods.size
+    and allows(lessons[i].target, date)
+    and 1 <= first
+    and last <= periods[date]
+    and every other in 0..lessons.size {
+      step_of(lessons, other) >= step_of(lessons, i)
+        or not overlaps(lessons, positions, other, date, first, last)
+    }
+}
+
+pub spec fn is_earliest(
+  periods: [PeriodCount],
+  lessons: [FixedRequest],
+  positions: [Position?],
+  i: Int,
+) -> Bool {
+  (if positions[i] is some(position) {
+    is_open(periods, lessons, positions, i, position.date, position.first_period)
+  } else {
+    true
+  })
+    and every date: Int, first: Int {
+      if is_open(periods, lessons, positions, i, date, first) {
+        positions[i] is some(position)
+          and (date > position.date or (date == position.date and first >= position.first_period))
+      }
+    }
+}
+
+// Whether each lesson is within its date's reserved periods, and each of those has a lesson.
+pub spec fn is_reserved_exactly(lessons: [FixedRequest], bookings: Bookings) -> Bool {
+  (every i, placed in bookings.positions {
+    if placed is some(position) {
+      i < lessons.size
+        and 0 <= position.date < bookings.reserved.size
+        and position.first_period + lessons[i].length - 1 <= bookings.reserved[position.date]
+    }
+  })
+    and every date, count in bookings.reserved {
+      every period in 1..=count {
+        any i in 0..lessons.size {
+          overlaps(lessons, bookings.positions, i, date, period, period)
+        }
+      }
+    }
 }
 
 fn has_room(periods: [PeriodCount], reserved: [PeriodCount], date: Size, length: Length) -> Bool {
@@ -51,6 +173,13 @@ fn Bookings.book(edit self, lesson: Int, date: Int, length: Length) {
 // `next[date]` has room. That stays true, since a date never gets room back.
 data RoomSearch { length: Length, next: List<Size> }
 
+spec fn RoomSearch.is_sound(self, periods: [PeriodCount], reserved: [PeriodCount]) -> Bool {
+  @next.size == periods.size and reserved.size == periods.size and every date, next in @next {
+    date < next <= periods.size
+      and every between in date + 1..next { reserved[between] + @length > periods[between] }
+  }
+}
+
 fn RoomSearch.new(date_count: Size, length: Length) -> RoomSearch {
   RoomSearch { length, next: List.filled_by(date_count, date => date + 1) }
 }
@@ -61,13 +190,36 @@ fn RoomSearch.first_after(
   reserved: [PeriodCount],
   start: Size,
 ) -> Size? {
+  proved require @is_sound(periods, reserved), start < periods.size
+
+  claim @length == old @length and @is_sound(periods, reserved)
+  claim if result is some(date) {
+    start < date < periods.size and reserved[date] + @length <= periods[date]
+  }
+
+  claim every date in start + 1..(result else periods.size) {
+    reserved[date] + @length > periods[date]
+  }
+
+  claim never panics
+  claim terminates
+
   var found = @next[start]
   while found < periods.size and not has_room(periods, reserved, found, @length) {
+    invariant start < found <= periods.size
+    invariant every date in start + 1..found { reserved[date] + @length > periods[date] }
+    decreases periods.size - found
+
     found = @next[found]
   }
 
   var passed = start
-  while passed < found { passed = replace(edit @next[passed], found) }
+  while passed < found {
+    invariant start <= passed and @is_sound(periods, reserved)
+    decreases periods.size - passed
+
+    passed = replace(edit @next[passed], found)
+  }
 
   if found < periods.size { found } else { none }
 }
