@@ -20,9 +20,10 @@ fn list_turns(plan: Plan) -> List<Turn> {
 
   // A date has periods only if the school is open, and no date comes round twice.
   claim every turn in result { turn.periods == 0 or is_school_open(plan, turn.date) }
-  claim every later in 0..result.size {
-    every earlier in 0..later { result[earlier].date < result[later].date }
-  }
+  claim are_in_order(result)
+
+  // The turns that lessons are moved from are those that R6 calls snow days.
+  claim every turn in result { turn.is_snow == is_snow_day(plan, turn.date) }
 
   weekdays = term.weekdays(plan.term, plan.holidays, plan.snow)
   marks = weekdays.map(weekday => weekday.mark)
@@ -42,6 +43,12 @@ fn list_turns(plan: Plan) -> List<Turn> {
   found
 }
 
+spec fn are_in_order(dates: [Turn]) -> Bool {
+  every later in 0..dates.size {
+    every earlier in 0..later { dates[earlier].date < dates[later].date }
+  }
+}
+
 spec fn turn_days(plan: Plan) -> List<Int> {
   plan.term.days().filter(term.is_weekday).filter(day => not term.is_covered(plan.holidays, day))
 }
@@ -56,21 +63,49 @@ spec fn follows_rotation(plan: Plan, dates: [Turn]) -> Bool {
 
 // Returns the index of the first turn on or after the date, or the count of turns if there's none.
 fn first_turn_from(dates: [Turn], date: Date) -> Size {
+  claim result <= dates.size
+  claim if are_in_order(dates) {
+    every at, turn in dates { (at >= result) == (turn.date >= date) }
+  }
+
   dates.partition_point(turn => turn.date < date)
 }
 
 fn target_for(dates: [Turn], date: Date) -> Target {
+  claim if are_in_order(dates) { is_target_for(dates, date, result) }
+
   at = first_turn_from(dates, date)
   if at == dates.size or dates[at].date != date { return :nowhere }
   if dates[at].is_snow { :after(at) } else { :on(at) }
+}
+
+spec fn is_target_for(dates: [Turn], date: Date, target: Target) -> Bool {
+  match target {
+    :on(at) => at < dates.size and dates[at].date == date and not dates[at].is_snow
+    :after(at) => at < dates.size and dates[at].date == date and dates[at].is_snow
+    :nowhere => every turn in dates { turn.date != date }
+  }
 }
 
 // What each lesson needs. Each kind is listed in input order.
 data Requests { ordinary: List<Request>, fixed: List<FixedRequest> }
 
 fn list_requests(items: [Item], dates: [Turn]) -> Requests {
+  proved require are_in_order(dates)
+
+  claim result.ordinary.size == count_ordinary(items) and result.fixed.size == count_fixed(items)
+  claim every i in 0..items.size { is_requested(items, dates, result, i) }
+  claim every request in result.fixed {
+    if request.target is :after(at) { at < dates.size }
+  }
+
   var requests = Requests { ordinary: [], fixed: [] }, not_before: Size = 0
-  for item in items {
+  for i, item in items {
+    invariant requests.ordinary.size == count_ordinary(items[..i])
+    invariant requests.fixed.size == count_fixed(items[..i])
+    invariant every at, turn in dates { (at >= not_before) == is_past_waits(items, i, turn.date) }
+    invariant every done in 0..i { is_requested(items, dates, requests, done) }
+
     match item {
       :lesson(lesson) => requests.ordinary.push(Request { length: lesson.length, not_before })
       :fixed(FixedLesson { date, lesson }) =>
@@ -80,6 +115,29 @@ fn list_requests(items: [Item], dates: [Turn]) -> Requests {
   }
 
   requests
+}
+
+// Whether item i has its request, with its length and just the dates that it may have.
+spec fn is_requested(items: [Item], dates: [Turn], requests: Requests, i: Int) -> Bool {
+  match items[i] {
+    :lesson(lesson) => requests.ordinary.get(count_ordinary(items[..i])) is some(request)
+      and request.length == lesson.length
+      and every at, turn in dates {
+        (at >= request.not_before) == is_past_waits(items, i, turn.date)
+      }
+    :fixed(FixedLesson { date, lesson }) => requests.fixed.get(count_fixed(items[..i]))
+        is some(request)
+      and request.length == lesson.length
+      and is_target_for(dates, date, request.target)
+    :wait(_) => true
+  }
+}
+
+// Whether the date is on or after that of every wait above item i.
+spec fn is_past_waits(items: [Item], i: Int, date: Date) -> Bool {
+  every above in 0..i {
+    if items.get(above) is some(:wait(wait)) { wait <= date }
+  }
 }
 
 // A position's date is an index into `dates`. `positions` are the ordinary lessons', and those
@@ -96,19 +154,39 @@ fn make_schedule(plan: Plan) -> Schedule {
   claim result.totals
     == placement.totals(available, result.fixed.reserved, wanted.ordinary, result.positions)
 
-  // No lesson is on a weekend, a holiday, a snow day or a date outside the term.
-  claim every position in result.positions {
-    is_school_open(plan, result.dates[position.date].date)
+  // No lesson is on a weekend, a holiday, a snow day or a date outside the term, or in a period
+  // that its rotation day doesn't give the class.
+  claim result.fixed.positions.size == count_fixed(plan.items)
+  claim every i, item in plan.items {
+    if position_of(plan, result, i) is some(position) {
+      result.dates.get(position.date) is some(turn)
+        and is_school_open(plan, turn.date)
+        and 1 <= position.first_period
+        and position.first_period + length_of(item) - 1 <= plan.rotation[turn.rotation_day - 1]
+    }
   }
 
-  // No lesson is in a period that its rotation day doesn't give the class.
-  claim every i, position in result.positions {
-    rotation_day = result.dates[position.date].rotation_day
-    1 <= position.first_period
-      and position.first_period + wanted.ordinary[i].length - 1 <= plan.rotation[rotation_day - 1]
+  // No period is booked twice, by lessons of either kind.
+  claim every later in 0..plan.items.size {
+    every earlier in 0..later { not do_clash(plan, result, earlier, later) }
+  }
+
+  // A fixed lesson is on its own date, or later only because that's a snow day, or is unplaced.
+  claim every i, item in plan.items {
+    if item is :fixed(FixedLesson { date, .. }) and date_of(plan, result, i) is some(placed) {
+      placed == date or (placed > date and is_snow_day(plan, date))
+    }
+  }
+
+  // No ordinary lesson is dated before a wait that's listed above it.
+  claim every i, item in plan.items {
+    if item is :lesson(_) and date_of(plan, result, i) is some(placed) {
+      is_past_waits(plan.items, i, placed)
+    }
   }
 
   // By the calendar, each ordinary lesson is over before any later one begins.
+  claim placement.is_in_order(result.positions)
   claim every later in 0..result.positions.size {
     every earlier in 0..later {
       first = result.positions[earlier]
@@ -128,6 +206,7 @@ fn make_schedule(plan: Plan) -> Schedule {
   bookings = fixed.place(periods, requests.fixed)
   positions = placement.place(periods, bookings.reserved, requests.ordinary)
   totals = placement.totals(periods, bookings.reserved, requests.ordinary, positions)
+  proof counts_rise(plan.items)
   Schedule { dates, fixed: bookings, positions, totals }
 }
 
@@ -136,6 +215,30 @@ spec fn is_school_open(plan: Plan, date: Date) -> Bool {
     and time.weekday_of(date) <= 5
     and (every range in plan.holidays { date < range.first or range.last < date })
     and (every range in plan.snow { date < range.first or range.last < date })
+}
+
+spec fn is_snow_day(plan: Plan, date: Date) -> Bool {
+  plan.term.first <= date <= plan.term.last
+    and time.weekday_of(date) <= 5
+    and (every range in plan.holidays { date < range.first or range.last < date })
+    and (any range in plan.snow { range.first <= date <= range.last })
+}
+
+spec fn length_of(item: Item) -> Int {
+  if item is :lesson(lesson) | :fixed(FixedLesson { lesson, .. }) { lesson.length } else { 0 }
+}
+
+spec fn date_of(plan: Plan, schedule: Schedule, i: Int) -> Date? {
+  (try schedule.dates.get((try position_of(plan, schedule, i)).date)).date
+}
+
+// Whether the plan's items i and j share a period.
+spec fn do_clash(plan: Plan, schedule: Schedule, i: Int, j: Int) -> Bool {
+  position_of(plan, schedule, i) is some(one)
+    and position_of(plan, schedule, j) is some(other)
+    and date_of(plan, schedule, i) == date_of(plan, schedule, j)
+    and one.first_period < other.first_period + length_of(plan.items[j])
+    and other.first_period < one.first_period + length_of(plan.items[i])
 }
 
 // Returns a line for each lesson, then the warnings, and then a line for the totals.
@@ -155,6 +258,8 @@ pub fn report(plan: Plan) -> Text {
     invariant output.bytes == range_list(0, i).flat_map(done => lesson_line(plan, scheduled, done))
     invariant warnings.bytes
       == range_list(0, i).flat_map(done => warning_lines(plan, scheduled, done))
+    invariant ordinary_above == count_ordinary(plan.items[..i])
+    invariant fixed_above == count_fixed(plan.items[..i])
 
     match item {
       :lesson(lesson) => {
@@ -170,6 +275,7 @@ pub fn report(plan: Plan) -> Text {
           }
 
           behind = placement.count_behind(schedule.positions, ordinary_above, position)
+          proof behind_counts_ordinary(plan, schedule, i, position)
           if behind > 0 { warnings.add("behind {behind} {lesson.title}\n") }
         }
 
@@ -240,7 +346,7 @@ spec fn warning_lines(plan: Plan, schedule: Schedule, i: Int) -> [u8] {
 spec fn is_behind(plan: Plan, schedule: Schedule, i: Int, deadline: Position) -> Bool {
   if plan.items.get(i) is not some(:lesson(_)) { return false }
   position = position_of(plan, schedule, i) else return true
-  (position.date, position.first_period) > (deadline.date, deadline.first_period)
+  placement.begins_after(position, deadline)
 }
 
 spec fn totals_line(totals: Totals) -> [u8] {

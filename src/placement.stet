@@ -110,10 +110,30 @@ spec fn follows_previous(
 }
 
 // Counts those of the first `listed` lessons that are unplaced or begin after `deadline`.
-// `positions` is what `place` returned, so they're in order.
 pub fn count_behind(positions: [Position], listed: Size, deadline: Position) -> Int {
-  listed
-    - positions.first_items(listed).partition_point(position => not position.is_after(deadline))
+  proved require is_in_order(positions)
+
+  claim result == range_list(0, listed).count(i => is_late(positions, i, deadline))
+
+  taught =
+    positions.first_items(listed).partition_point(position => not position.is_after(deadline))
+  proof count_late(positions, listed, deadline, taught)
+  listed - taught
+}
+
+pub spec fn is_in_order(positions: [Position]) -> Bool {
+  every later in 0..positions.size {
+    every earlier in 0..later { begins_after(positions[later], positions[earlier]) }
+  }
+}
+
+pub spec fn is_late(positions: [Position], i: Int, deadline: Position) -> Bool {
+  position = positions.get(i) else return true
+  begins_after(position, deadline)
+}
+
+pub spec fn begins_after(position: Position, other: Position) -> Bool {
+  (position.date, position.first_period) > (other.date, other.first_period)
 }
 
 pub data Totals { used: Int, skipped: Int, free: Int }

@@ -1,4 +1,4 @@
-// Why the turns' dates are in order.
+// Why the turns' dates are in order, and how a plan's items match the lists of each kind of lesson.
 part of calendar
 
 spec fn is_rising(days: [Int]) -> Bool {
@@ -26,4 +26,25 @@ proof fn turn_days_rise(plan: Plan) {
     plan.term.days().filter(term.is_weekday),
     day => not term.is_covered(plan.holidays, day),
   )
+}
+
+// Each lesson has its own index among those of its kind.
+proof fn counts_rise(items: [Item]) {
+  claim every later in 0..=items.size {
+    every earlier in 0..later {
+      count_ordinary(items[..earlier]) + Int(items[earlier] is :lesson(_))
+          <= count_ordinary(items[..later])
+        and count_fixed(items[..earlier]) + Int(items[earlier] is :fixed(_))
+          <= count_fixed(items[..later])
+    }
+  }
+}
+
+proof fn behind_counts_ordinary(plan: Plan, schedule: Schedule, i: Int, deadline: Position) {
+  require 0 <= i <= plan.items.size
+  claim range_list(0, i).count(above => is_behind(plan, schedule, above, deadline))
+    == range_list(0, count_ordinary(plan.items[..i]))
+      .count(lesson => placement.is_late(schedule.positions, lesson, deadline))
+
+  if i > 0 { behind_counts_ordinary(plan, schedule, i - 1, deadline) }
 }

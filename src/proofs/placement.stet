@@ -1,4 +1,4 @@
-// Why the sums in `totals` are the counts that R8 asks for.
+// Why the sums in `totals` and `count_behind` are the counts that R8 and R11 ask for.
 part of placement
 
 spec fn is_up_to(date: Int, period: Int, end_date: Int, end_period: Int) -> Bool {
@@ -181,4 +181,12 @@ proof fn count_free(
     (date, period) => date >= end_date + 1 and is_reserved(reserved, date, period),
     (date, period) => is_free(reserved, lessons, positions, date, period),
   )
+}
+
+proof fn count_late(positions: [Position], listed: Int, deadline: Position, taught: Int) {
+  require taught >= 0, listed >= 0
+  require every i in 0..listed { is_late(positions, i, deadline) == (i >= taught) }
+  claim range_list(0, listed).count(i => is_late(positions, i, deadline)) == max(listed - taught, 0)
+
+  if listed > 0 { count_late(positions, listed - 1, deadline, taught) }
 }
