@@ -79,6 +79,10 @@ fn target_for(dates: [Turn], date: Date) -> Target {
   if dates[at].is_snow { :after(at) } else { :on(at) }
 }
 
+fn fixed_request(dates: [Turn], line: FixedLesson) -> FixedRequest {
+  FixedRequest { length: line.lesson.length, target: target_for(dates, line.date) }
+}
+
 spec fn is_target_for(dates: [Turn], date: Date, target: Target) -> Bool {
   match target {
     :on(at) => at < dates.size and dates[at].date == date and not dates[at].is_snow
@@ -95,6 +99,7 @@ fn list_requests(items: [Item], dates: [Turn]) -> Requests {
 
   claim result.ordinary.size == count_ordinary(items) and result.fixed.size == count_fixed(items)
   claim every i in 0..items.size { is_requested(items, dates, result, i) }
+  claim result.fixed == fixed_lessons(items).map(line => fixed_request(dates, line))
   claim every request in result.fixed {
     if request.target is :after(at) { at < dates.size }
   }
@@ -104,12 +109,12 @@ fn list_requests(items: [Item], dates: [Turn]) -> Requests {
     invariant requests.ordinary.size == count_ordinary(items[..i])
     invariant requests.fixed.size == count_fixed(items[..i])
     invariant every at, turn in dates { (at >= not_before) == is_past_waits(items, i, turn.date) }
+    invariant requests.fixed == fixed_lessons(items[..i]).map(line => fixed_request(dates, line))
     invariant every done in 0..i { is_requested(items, dates, requests, done) }
 
     match item {
       :lesson(lesson) => requests.ordinary.push(Request { length: lesson.length, not_before })
-      :fixed(FixedLesson { date, lesson }) =>
-        requests.fixed.push(FixedRequest { length: lesson.length, target: target_for(dates, date) })
+      :fixed(line) => requests.fixed.push(fixed_request(dates, line))
       :wait(date) => not_before = max(not_before, first_turn_from(dates, date))
     }
   }
@@ -208,6 +213,23 @@ fn make_schedule(plan: Plan) -> Schedule {
   totals = placement.totals(periods, bookings.reserved, requests.ordinary, positions)
   proof counts_rise(plan.items)
   Schedule { dates, fixed: bookings, positions, totals }
+}
+
+// No ordinary lesson or wait ever changes where a fixed lesson goes.
+pub proof fn only_fixed_lines_matter(plan: Plan, other: Plan) {
+  require other == Plan { ..plan, items: other.items }
+  require fixed_lessons(other.items) == fixed_lessons(plan.items)
+
+  claim make_schedule(other).dates == make_schedule(plan).dates
+  claim make_schedule(other).fixed == make_schedule(plan).fixed
+}
+
+spec fn fixed_lessons(items: [Item]) -> List<FixedLesson> {
+  items.filter_map(item => if item is :fixed(FixedLesson { date, lesson }) {
+    some(FixedLesson { date, lesson })
+  } else {
+    none
+  })
 }
 
 spec fn is_school_open(plan: Plan, date: Date) -> Bool {
