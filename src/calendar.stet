@@ -106,11 +106,10 @@ fn list_requests(items: [Item], dates: [Turn]) -> Requests {
 
   var requests = Requests { ordinary: [], fixed: [] }, not_before: Size = 0
   for i, item in items {
-    invariant requests.ordinary.size == count_ordinary(items[..i])
+    // The items so far have their requests, and `not_before` stands for all the waits among them.
+    invariant every done in 0..i { is_requested(items, dates, requests, done) }
     invariant requests.fixed.size == count_fixed(items[..i])
     invariant every at, turn in dates { (at >= not_before) == is_past_waits(items, i, turn.date) }
-    invariant requests.fixed == fixed_lessons(items[..i]).map(line => fixed_request(dates, line))
-    invariant every done in 0..i { is_requested(items, dates, requests, done) }
 
     match item {
       :lesson(lesson) => requests.ordinary.push(Request { length: lesson.length, not_before })

@@ -15,7 +15,8 @@ pub data FixedRequest { length: Length, target: Target }
 // Fixed lessons leave no gaps, so on each date they have just the first `reserved[date]` periods.
 pub data Bookings { positions: List<Position?>, reserved: List<PeriodCount> }
 
-// Item i of the result's positions is lesson i's, and is none if it's unplaced.
+// Carries out the first two rounds of R6. Item i of the result's positions is lesson i's, and is
+// none if it's unplaced.
 pub fn place(periods: [PeriodCount], lessons: [FixedRequest]) -> Bookings {
   proved require every lesson in lessons {
     if lesson.target is :after(date) { date < periods.size }
@@ -43,12 +44,6 @@ pub fn place(periods: [PeriodCount], lessons: [FixedRequest]) -> Bookings {
     if lesson.target is :on(date) and has_room(periods, bookings.reserved, date, lesson.length) {
       bookings.book(i, date, lesson.length)
       proof book_earliest(periods, lessons, before, bookings, i, date)
-    } else {
-      prove if lesson.target is not :after(_) {
-        is_done_up_to(periods, lessons, bookings, i + 1)
-      } by {
-        leave_unplaced(periods, lessons, bookings, i)
-      }
     }
   }
 
@@ -63,8 +58,6 @@ pub fn place(periods: [PeriodCount], lessons: [FixedRequest]) -> Bookings {
     if searches[lesson.length - 1].first_after(periods, bookings.reserved, snow_day) is some(date) {
       bookings.book(i, date, lesson.length)
       proof book_earliest(periods, lessons, before, bookings, i, date)
-    } else {
-      proof leave_unplaced(periods, lessons, bookings, i)
     }
   }
 
@@ -206,7 +199,6 @@ fn RoomSearch.first_after(
 
   var found = @next[start]
   while found < periods.size and not has_room(periods, reserved, found, @length) {
-    invariant start < found <= periods.size
     invariant every date in start + 1..found { reserved[date] + @length > periods[date] }
     decreases periods.size - found
 

@@ -132,8 +132,6 @@ proof fn count_all(
       )
     == periods.sum()
 
-  prove count_periods(periods, (_, _) => true) == periods.sum()
-
   counts_add_up(
     periods,
     (_, _) => true,
