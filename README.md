@@ -1,7 +1,8 @@
 # Rotating Day Lesson Calendar
 Dates one class's lessons on a rotating timetable. Holidays pause the rotation, snow days use up a
-turn, and double lessons stay on one date. [SPEC.md](SPEC.md) has the format and the rules, and
-[NOTES.md](NOTES.md) has what was decided where it's silent.
+turn, and double lessons stay on one date. A lesson can be fixed to a date, or made to wait for one.
+[SPEC.md](SPEC.md) has the format and the rules, and [NOTES.md](NOTES.md) has what was decided where
+it's silent.
 
 ## Running it
 `stet build` writes the program to tmp/main. It takes no arguments, and reads standard input:
@@ -24,6 +25,31 @@ END
 used 4 skipped 1 free 0
 ```
 
+A `fixed` lesson keeps its date, unless snow moves it to a later one, and the ordinary lessons fit
+around it. A `wait` holds back the ordinary lessons below it. Warnings say which fixed lessons were
+moved, and how many of the ordinary lessons above each won't have been taught by then:
+
+```sh
+tmp/main <<'END'
+start 2025-09-01
+end 2025-09-05
+rotation 1 2
+snow 2025-09-02
+lesson 1 Intro
+wait 2025-09-04
+lesson 2 Lab
+fixed 2025-09-02 1 Test
+END
+```
+```text
+2025-09-01 D1 1-1 Intro
+2025-09-04 D2 1-2 Lab
+2025-09-03 D1 1-1 Test
+moved 2025-09-02 Test
+behind 1 Test
+used 4 skipped 0 free 1
+```
+
 It exits with 0 even if lessons are unplaced, 1 for an argument, 2 for a malformed line, 3 for a
 missing line, 4 if the term ends before it starts, and 5 if it can't read or write.
 
@@ -37,24 +63,29 @@ line's keyword is only tested. They take those dates, numbers and titles as they
   malformed, at that line or an earlier one. One byte-order mark is skipped, only at the very start.
   Putting one in front of a plan that doesn't begin with one gives the same plan, or the same problem
   with the same line number.
-- **The plan (src/plan.stet).** No line is lost, and lessons keep their order. A plan is refused
-  just for these problems, and the first that applies wins: a line that can't be read or is a second
-  start, end or rotation (the earliest such line), a missing line, or an end before the start.
+- **The plan (src/plan.stet).** No line is lost, and lessons and waits keep their order. A plan is
+  refused just for these problems, and the first that applies wins: a line that can't be read or is a
+  second start, end or rotation (the earliest such line), a missing line, or an end before the start.
 - **Weekdays (src/term.stet).** Each Monday to Friday of the term is listed, once and in order, and
   no other date is. It's a holiday exactly when a holiday range has it, and otherwise a snow day
   exactly when a snow range has it.
 - **Turns (P1, src/turns.stet and src/calendar.stet).** A holiday gets no rotation day. Every other
   weekday gets the next one, wrapping to 1 after the last, and has that day's periods, or none if it
   snows.
-- **Placement (P2 and P3, src/placement.stet).** A lesson lies within one date's periods and after
-  the previous lesson, so no period is booked twice. It gets the earliest such position, and is
-  unplaced only if there's none or an earlier lesson is unplaced.
-- **Totals (R8 and P4, src/placement.stet).** Used counts the occupied periods, skipped the empty ones
-  before the last lesson, and free the other empty ones. They add up to the term's periods.
-- **The whole calendar (src/calendar.stet).** No lesson is on a weekend, a holiday, a snow day or a
-  date outside the term, or in a period that its rotation day doesn't have. Each lesson has one line,
-  in order, with its title and either its date, rotation day and periods or `unplaced`. The totals
-  come last.
+- **Fixed lessons (src/fixed.stet and src/calendar.stet).** Each gets the earliest empty periods on
+  its own date. Then each on a snow day gets the earliest on a later date, and no other is moved. One
+  is unplaced only if there are none. No ordinary lesson or wait changes where it goes.
+- **Ordinary lessons (P2 and P3, src/placement.stet and src/calendar.stet).** Each lies within one
+  date's empty periods, after the previous ordinary lesson, and not before any wait above it. It gets
+  the earliest such position, and is unplaced only if there's none or an earlier one is unplaced.
+- **Totals (R8 and P4, src/placement.stet).** Used counts the periods that either kind of lesson has,
+  skipped the empty ones before the last placed ordinary lesson, and free the other empty ones. They
+  add up to the term's periods.
+- **The whole calendar (src/calendar.stet).** No period is booked twice. No lesson is on a weekend, a
+  holiday, a snow day or a date outside the term, or in a period that its rotation day doesn't have.
+  Each lesson has one line, in order, with its title and either its date, rotation day and periods or
+  `unplaced`. Then come just the `moved` and `behind` warnings that R11 calls for, with the right
+  dates and counts. The totals come last.
 - **The command (src/main.stet).** Exit 0 means that it printed just that calendar. A plan that's
   accepted exits with 0 unless writing fails. One that's refused gets its problem's exit code, and
   nothing on standard output. An argument gives exit 1, and input that can't be read exit 5.
@@ -68,7 +99,7 @@ Stet's library. They don't cover time or memory.
 - Reading a line that has a keyword: whether it's accepted, and its numbers, dates, title and limits.
   That includes a byte-order mark after the keyword, which a title keeps.
 - The message on standard error, including which line it says is malformed or missing.
-- That no input is turned away for its size.
+- That no input is turned away for its size, and that a large one is answered quickly.
 
 Drawn and damaged plans go through the real main, and have to get exactly the exit code, calendar and
 message of a slow model of the spec, in src/model.tests and src/model_reader.tests. The model has its
