@@ -1,7 +1,11 @@
 # Notes
 
 ## Open questions about the spec
-None.
+- Should a `periods` line open a weekend, a holiday, a snow day or a date outside the term? The
+  ticket says "on DATE my class has N periods" and makes no exception, but it doesn't lift rule 2
+  below. So the rule is kept: such a line is accepted and changes nothing (R13).
+- Should a fixed lesson still move off a snow day whose `periods` line leaves it too little room? It
+  does, since it's the snow that took its date, just as when its rotation day has no periods (R6).
 
 ## Rules that must always hold
 1. A holiday pauses the rotation, and a snow day uses up its turn (P1).
@@ -19,10 +23,12 @@ None.
 10. A fixed lesson is on its own date, or later only because that date is a snow day, or is unplaced.
     No ordinary lesson or wait ever changes where it goes.
 11. No ordinary lesson is dated before a wait that's listed above it.
+12. No lesson runs past the count that I last gave for its date.
+13. A `periods` line changes no date's rotation day, and no other date's periods.
 
 ## Other rules
 - A comment has to be valid UTF-8 too.
 - A `#` starts a comment only at the start of a line, so a title may hold one.
 - A date has exactly ten characters. The leading zeros that a number may have don't extend to it.
-- The limit on years also holds for a holiday, snow, fixed or wait date that's outside the term.
+- The limit on years also holds for a holiday, snow, fixed, wait or periods date that's outside the term.
 - A closed pipe counts as output that can't be written, so it gives exit 5 too.
