@@ -30,5 +30,6 @@
 - A comment has to be valid UTF-8 too.
 - A `#` starts a comment only at the start of a line, so a title may hold one.
 - A date has exactly ten characters. The leading zeros that a number may have don't extend to it.
-- The limit on years also holds for a holiday, snow, fixed, wait or periods date that's outside the term.
+- The limit on years also holds for a holiday, snow, fixed, wait or periods date that's outside the
+  term.
 - A closed pipe counts as output that can't be written, so it gives exit 5 too.

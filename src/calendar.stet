@@ -15,7 +15,8 @@ fn list_turns(plan: Plan) -> List<Turn> {
   // R2: exactly the right dates take a turn, in order.
   claim result.map(turn => time.epoch_day(turn.date)) == turn_days(plan)
 
-  // R3 and R4: the turns go round the rotation, and have their day's periods unless it snows.
+  // R3, R4 and R12: the turns go round the rotation. Unless it snows, each has its date's own count
+  // of periods, or else its rotation day's.
   claim follows_rotation(plan, result)
 
   // A date has periods only if the school is open, and no date comes round twice.
@@ -35,7 +36,8 @@ fn list_turns(plan: Plan) -> List<Turn> {
 
     rotation_day = days[i] else continue
     is_snow = weekday.mark is :snow
-    periods = if is_snow { 0 } else { plan.rotation[rotation_day - 1] }
+    count = plan.own_counts.get(weekday.date) else plan.rotation[rotation_day - 1]
+    periods = if is_snow { 0 } else { count }
     found.push(Turn { date: weekday.date, rotation_day, periods, is_snow })
   }
 
@@ -57,8 +59,12 @@ spec fn follows_rotation(plan: Plan, dates: [Turn]) -> Bool {
   every i, turn in dates {
     turn.rotation_day == 1 + i % plan.rotation.size
       and turn.is_snow == term.is_covered(plan.snow, time.epoch_day(turn.date))
-      and turn.periods == if turn.is_snow { 0 } else { plan.rotation[turn.rotation_day - 1] }
+      and turn.periods == if turn.is_snow { 0 } else { count_given(plan, turn) }
   }
+}
+
+spec fn count_given(plan: Plan, turn: Turn) -> Int {
+  plan.own_counts.get(turn.date) else plan.rotation[turn.rotation_day - 1]
 }
 
 // Returns the index of the first turn on or after the date, or the count of turns if there's none.
@@ -159,14 +165,14 @@ fn make_schedule(plan: Plan) -> Schedule {
     == placement.totals(available, result.fixed.reserved, wanted.ordinary, result.positions)
 
   // No lesson is on a weekend, a holiday, a snow day or a date outside the term, or in a period
-  // that its rotation day doesn't give the class.
+  // past its date's own count or, if it has none, its rotation day's.
   claim result.fixed.positions.size == count_fixed(plan.items)
   claim every i, item in plan.items {
     if position_of(plan, result, i) is some(position) {
       result.dates.get(position.date) is some(turn)
         and is_school_open(plan, turn.date)
         and 1 <= position.first_period
-        and position.first_period + length_of(item) - 1 <= plan.rotation[turn.rotation_day - 1]
+        and position.first_period + length_of(item) - 1 <= count_given(plan, turn)
     }
   }
 

@@ -206,6 +206,85 @@ test "moved lessons needn't stay in order, and each has its warnings together" w
   expect_run(input, CommandResult { stdout })
 }
 
+test "a half day cuts a double to a single" with scenarios {
+  input = "start 2025-09-01\nend 2025-09-05\nrotation 2 2\nperiods 2025-09-02 1\nlesson 2 Lab A\n"
+    + "lesson 2 Lab B\nlesson 1 Review\n"
+  stdout = "2025-09-01 D1 1-2 Lab A\n2025-09-03 D1 1-2 Lab B\n2025-09-04 D2 1-1 Review\n"
+    + "used 5 skipped 1 free 3\n"
+  expect_run(input, CommandResult { stdout })
+}
+
+test "a date with its periods taken away still takes its turn" with scenarios {
+  input = "start 2025-09-01\nend 2025-09-05\nrotation 1 2 1\nlesson 1 Intro\nlesson 1 Notes\n"
+    + "lesson 2 Lab\nperiods 2025-09-02 0\n"
+  stdout = "2025-09-01 D1 1-1 Intro\n2025-09-03 D3 1-1 Notes\n2025-09-05 D2 1-2 Lab\n"
+    + "used 4 skipped 1 free 0\n"
+  expect_run(input, CommandResult { stdout })
+}
+
+test "a date may be given periods where the rotation has none" with scenarios {
+  input = "periods 2025-09-02 3\nstart 2025-09-01\nend 2025-09-05\nrotation 1 0\nlesson 1 Intro\n"
+    + "lesson 2 Lab\nlesson 1 Write-up\nlesson 1 Review\nlesson 2 Project\n"
+  stdout = "2025-09-01 D1 1-1 Intro\n2025-09-02 D2 1-2 Lab\n2025-09-02 D2 3-3 Write-up\n"
+    + "2025-09-03 D1 1-1 Review\nunplaced Project\nused 5 skipped 0 free 1\n"
+  expect_run(input, CommandResult { stdout })
+}
+
+test "a fixed lesson that a lower count leaves no room for is unplaced, not moved" with scenarios {
+  input = "start 2025-09-01\nend 2025-09-05\nrotation 2\nperiods 2025-09-02 1\n"
+    + "periods 2025-09-03 0\nfixed 2025-09-02 2 Exam\nfixed 2025-09-03 1 Quiz\nlesson 2 Lab\n"
+    + "lesson 1 Notes\nlesson 1 Review\n"
+  stdout = "unplaced Exam\nunplaced Quiz\n2025-09-01 D1 1-2 Lab\n2025-09-02 D1 1-1 Notes\n"
+    + "2025-09-04 D1 1-1 Review\nused 4 skipped 0 free 3\n"
+  expect_run(input, CommandResult { stdout })
+}
+
+test "a moved lesson goes by each date's own count" with scenarios {
+  input = "start 2025-09-01\nend 2025-09-05\nrotation 1 2\nsnow 2025-09-01\n"
+    + "periods 2025-09-02 1\nperiods 2025-09-03 3\nlesson 1 Intro\nlesson 1 Notes\n"
+    + "fixed 2025-09-01 2 Test\n"
+  stdout = "2025-09-02 D2 1-1 Intro\n2025-09-03 D1 3-3 Notes\n2025-09-03 D1 1-2 Test\n"
+    + "moved 2025-09-01 Test\nbehind 1 Test\nused 4 skipped 0 free 3\n"
+  expect_run(input, CommandResult { stdout })
+}
+
+test "the last count for a date wins" with scenarios {
+  input = "start 2025-09-01\nend 2025-09-05\nrotation 1\nperiods 2025-09-01 4\n"
+    + "periods 2025-09-05 12\nperiods 2025-09-01 0\nlesson 2 Lab\nlesson 1 Notes\n"
+    + " periods\t2025-09-01  002 \n"
+  stdout = "2025-09-01 D1 1-2 Lab\n2025-09-02 D1 1-1 Notes\nused 3 skipped 0 free 14\n"
+  expect_run(input, CommandResult { stdout })
+}
+
+test "a bad count is malformed, even if a later line names its date" with scenarios {
+  input = "start 2025-09-01\nend 2025-09-05\nrotation 1\nperiods 2025-09-02 13\n"
+    + "periods 2025-09-02 1\nlesson 1 Intro\n"
+  expect_failure(input, 2, "malformed line 4")
+}
+
+test "a periods line has just one date" with scenarios {
+  input = "start 2025-09-01\nend 2025-09-05\nrotation 1\nlesson 1 Intro\n"
+    + "periods 2025-09-02 2025-09-03 1\n"
+  expect_failure(input, 2, "malformed line 5")
+}
+
+test "a count opens no weekend, holiday, snow day or date outside the term" with scenarios {
+  input = "start 2025-09-01\nend 2025-09-08\nrotation 1 1 1\nholiday 2025-09-02\n"
+    + "snow 2025-09-03\nperiods 2025-08-29 2\nperiods 2025-09-02 2\nperiods 2025-09-03 2\n"
+    + "periods 2025-09-06 2\nperiods 2025-09-09 2\nfixed 2025-09-06 1 Trip\nlesson 1 Intro\n"
+    + "lesson 1 Notes\nlesson 2 Lab\n"
+  stdout = "unplaced Trip\n2025-09-01 D1 1-1 Intro\n2025-09-04 D3 1-1 Notes\nunplaced Lab\n"
+    + "used 2 skipped 0 free 2\n"
+  expect_run(input, CommandResult { stdout })
+}
+
+test "a fixed lesson on a snow day moves, whatever count that date was given" with scenarios {
+  input = "start 2025-09-01\nend 2025-09-05\nrotation 1\nsnow 2025-09-02\nperiods 2025-09-02 0\n"
+    + "fixed 2025-09-02 1 Test\n"
+  stdout = "2025-09-03 D1 1-1 Test\nmoved 2025-09-02 Test\nused 1 skipped 0 free 3\n"
+  expect_run(input, CommandResult { stdout })
+}
+
 // Each input has to get the model's exit code, calendar and message.
 fn expect_agreement(inputs: [List<u8>]) {
   scenarios.run(main, autostart: false, () => {

@@ -1,4 +1,5 @@
-// Reads the teacher's plan: the term, the rotation, the dates off, the lessons and the waits.
+// Reads the teacher's plan: the term, the rotation, the dates off, the dates with their own period
+// counts, the lessons and the waits.
 part proofs/plan
 
 import time { Date }
@@ -24,6 +25,7 @@ pub data Plan {
   rotation: Rotation,
   holidays: List<DateRange>,
   snow: List<DateRange>,
+  own_counts: Map<Date, PeriodCount>,
   items: List<Item>,
 }
 
@@ -42,6 +44,7 @@ type Entry =
   | rotation(Rotation)
   | holiday(DateRange)
   | snow(DateRange)
+  | periods(Date, PeriodCount)
   | item(Item)
 
 // Fails with the first Problem that applies, in the order that Problem lists them.
@@ -88,6 +91,7 @@ pub fn parse(input: [u8]) -> Plan {
 
   var start: Date? = none, end: Date? = none, rotation: Rotation? = none
   var holidays = List<DateRange>(), snow = List<DateRange>(), items = List<Item>()
+  var own_counts = Map<Date, PeriodCount>()
   for index, line in without_mark(input).lines() {
     invariant every i in 0..index { not is_malformed(entries, i) }
     invariant starts(entries[..index]) == if start is some(date) { [date] } else { [] }
@@ -107,6 +111,7 @@ pub fn parse(input: [u8]) -> Plan {
       :start(_) | :end(_) | :rotation(_) => fail malformed
       :holiday(range) => holidays.push(range)
       :snow(range) => snow.push(range)
+      :periods(date, count) => own_counts[date] = count
       :item(item) => items.push(item)
     }
   }
@@ -115,7 +120,7 @@ pub fn parse(input: [u8]) -> Plan {
   last = end else fail Problem.missing_end
   counts = rotation else fail Problem.missing_rotation
   dates = DateRange.between(first, last) else fail Problem.end_before_start
-  Plan { term: dates, rotation: counts, holidays, snow, items }
+  Plan { term: dates, rotation: counts, holidays, snow, own_counts, items }
 }
 
 fn without_mark(input: [u8]) -> [u8] {
@@ -145,7 +150,7 @@ spec fn is_malformed(entries: [Entry?], index: Int) -> Bool {
     :start(_) => not starts(entries[..index]).is_empty()
     :end(_) => not ends(entries[..index]).is_empty()
     :rotation(_) => not rotations(entries[..index]).is_empty()
-    :ignored | :holiday(_) | :snow(_) | :item(_) => false
+    :ignored | :holiday(_) | :snow(_) | :periods(_, _) | :item(_) => false
   }
 }
 
@@ -191,6 +196,7 @@ fn parse_line(line: [u8]) -> Entry? {
       :rotation(_) => first_field(line) == "rotation".bytes
       :holiday(_) => first_field(line) == "holiday".bytes
       :snow(_) => first_field(line) == "snow".bytes
+      :periods(_, _) => first_field(line) == "periods".bytes
       :item(:lesson(_)) => first_field(line) == "lesson".bytes
       :item(:fixed(_)) => first_field(line) == "fixed".bytes
       :item(:wait(_)) => first_field(line) == "wait".bytes
@@ -212,6 +218,7 @@ fn parse_line(line: [u8]) -> Entry? {
     "rotation" => :rotation(try parse_rotation(rest))
     "holiday" => :holiday(try parse_range(rest))
     "snow" => :snow(try parse_range(rest))
+    "periods" => try parse_periods(rest)
     "lesson" => :item(:lesson(try parse_lesson(rest)))
     "fixed" => :item(try parse_fixed(rest))
     "wait" => :item(:wait(try parse_date(rest)))
@@ -243,15 +250,22 @@ fn parse_range(text: Str) -> DateRange? {
   DateRange.between(first, last)
 }
 
+fn parse_count(text: Str) -> PeriodCount? { PeriodCount.of(try text.parse_digits(10)) }
+
 fn parse_rotation(text: Str) -> Rotation? {
   var counts = List<PeriodCount>(), remaining = text
   while not remaining.is_empty() {
     (field, rest) = cut_field(remaining)
-    counts.push(try PeriodCount.of(try field.parse_digits(10)))
+    counts.push(try parse_count(field))
     remaining = rest
   }
 
   Rotation.of(counts)
+}
+
+fn parse_periods(text: Str) -> Entry? {
+  (field, rest) = cut_field(text)
+  :periods(try parse_date(field), try parse_count(rest))
 }
 
 fn parse_lesson(text: Str) -> Lesson? {

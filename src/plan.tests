@@ -39,6 +39,11 @@ test "a fixed lesson has a date, and then reads as an ordinary one" {
   expect parse("fixed 2025-09-01 {length} A") fails :malformed_line(1)
 }
 
+test "each date keeps the last count that it's given, and may be outside the term" {
+  plan = parse(header + "periods 2199-12-31 3\nperiods 1900-01-01 0\n periods\t2199-12-31  012 ")
+  expect plan.own_counts.map((date, count) => "{date} {count}") == ["2199-12-31 12", "1900-01-01 0"]
+}
+
 test "a title loses only the blanks at its ends, and its line ending" {
   expect title_in("lesson\t1 \t Cell \t walls # 2 \t\r\n") == "Cell \t walls # 2"
   expect title_in("lesson 1 \u{a0}Été\u{c}\n") == "\u{a0}Été\u{c}"
@@ -82,6 +87,10 @@ test "a wrong field count is malformed" {
     "fixed 2025-09-01",
     "fixed 2025-09-01 1 \t",
     "fixed 1 A",
+    "periods",
+    "periods 1",
+    "periods 2025-09-01 \t",
+    "periods 2025-09-01 1 1",
     "wait",
     "wait 2025-09-01 2025-09-02",
     "start 2025-09-01 2025-09-02",
@@ -94,6 +103,7 @@ test "a wrong field count is malformed" {
 test "a bad number is malformed" {
   number = each("13", "-0", "+1", "1.0", "1_0", "a", "١", "18446744073709551617")
   expect parse("rotation 1 {number}") fails :malformed_line(1)
+  expect parse("periods 2025-09-01 {number}") fails :malformed_line(1)
   expect parse("lesson {number} A") fails :malformed_line(1)
   expect parse(each("lesson 0 A", "lesson 3 A")) fails :malformed_line(1)
 }
@@ -117,6 +127,7 @@ test "a bad date is malformed" {
   before = each("start", "end", "holiday", "snow", "snow 1900-01-01", "wait")
   expect parse("{before} {date}") fails :malformed_line(1)
   expect parse("fixed {date} 1 A") fails :malformed_line(1)
+  expect parse("periods {date} 1") fails :malformed_line(1)
 }
 
 test "each month from 1900 to 2199 has just its own days, and no other month has any" {
