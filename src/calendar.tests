@@ -69,6 +69,21 @@ test "a crowded term with lessons tied to dates matches the model" (seed: u32) {
   for _ in 0..20 { expect_agreement(draw_case(edit rng, dates), dates) }
 }
 
+// There are few dates, so lines often name the same one, a date off or a fixed lesson's.
+test "a crowded term whose dates have their own counts matches the model" (seed: u32) {
+  var rng = random.new(seed)
+  dates = model_dates(2024, 2024)[50..68]
+  for _ in 0..20 {
+    var case = draw_case(edit rng, dates)
+    for _ in 0..=rng.below(20) {
+      count = [0, 0, 1, 1, 2, 3, 5, 12][rng.below(8)]
+      case.periods_lines.push((dates[rng.below(dates.size)].text, count))
+    }
+
+    expect_agreement(case, dates)
+  }
+}
+
 // Each weekday is open, a holiday, snow or both.
 test "every marking of one week matches the model" {
   dates = model_dates(1900, 1900)

@@ -19,9 +19,11 @@ pub const odd_fields: List<Text> = [
   "lesson",
   "fixed",
   "wait",
+  "periods",
   "Snow",
   "LESSON",
   "holidays",
+  "period",
   "#",
   "#1",
   "0",
@@ -63,6 +65,8 @@ fn draw_range(edit rng: Rng) -> List<Text> {
   if rng.below(8) == 0 { ends } else { ends.sorted() }
 }
 
+fn draw_count(edit rng: Rng) -> Text { pick(edit rng, ["0", "1", "1", "2", "03", "12"]) }
+
 fn draw_lesson(edit rng: Rng) -> List<Text> {
   [
     pick(edit rng, ["1", "2", "002"]),
@@ -75,7 +79,7 @@ fn draw_lines(edit rng: Rng) -> List<List<Text>> {
   term = draw_range(edit rng)
   var rotation: List<Text> = ["rotation"]
   for _ in 0..[1, 2, 2, 3, 3, 5, 7, 29, 30, 31][rng.below(10)] {
-    rotation.push(pick(edit rng, ["0", "1", "1", "2", "03", "12"]))
+    rotation.push(draw_count(edit rng))
   }
 
   var lines: List<List<Text>> = [["start", term[0]], ["end", term[1]], rotation]
@@ -89,6 +93,10 @@ fn draw_lines(edit rng: Rng) -> List<List<Text>> {
       5 | 6 => ["fixed", pick(edit rng, dates)] + draw_lesson(edit rng)
       else => ["lesson"] + draw_lesson(edit rng)
     })
+  }
+
+  for _ in 0..[0, 0, 0, 1, 2, 5][rng.below(6)] {
+    lines.push(["periods", pick(edit rng, dates), draw_count(edit rng)])
   }
 
   lines

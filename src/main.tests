@@ -298,7 +298,7 @@ fn expect_agreement(inputs: [List<u8>]) {
 const valid_plan: Text =
   "start 2025-09-01\r\nend 2025-09-30\nrotation 1 2 0\n# Été\nholiday 2025-09-02\n"
     + "snow 2025-09-04 2025-09-09\nwait 2025-09-15\nlesson 2 Lab work\n"
-    + "fixed 2025-09-08 1 Quiz\n"
+    + "fixed 2025-09-08 1 Quiz\nperiods 2025-09-10 03\n"
 
 type Damage = change(u8) | insert(u8) | remove | cut_short
 

@@ -42,6 +42,7 @@ pub data Case {
   holidays: List<Span>,
   snow: List<Span>,
   items: List<ModelItem>,
+  periods_lines: List<(Text, Int)> = [],
 }
 
 pub fn Case.input(self, dates: [ModelDate]) -> Text {
@@ -62,6 +63,8 @@ pub fn Case.input(self, dates: [ModelDate]) -> Text {
     text += "holiday {dates[span.first].text} {dates[span.last].text}\n"
   }
 
+  for (date, count) in @periods_lines { text += "periods {date} {count}\n" }
+
   text += "rotation"
   for count in @rotation { text += " {count}" }
   text
@@ -76,7 +79,12 @@ fn Case.slots(self, dates: [ModelDate]) -> List<Slot> {
     if not dates[i].is_weekday or @holidays.any(span => span.first <= i <= span.last) { continue }
     day = if day == @rotation.size { 1 } else { day + 1 }
     if @snow.any(span => span.first <= i <= span.last) { continue }
-    for period in 1..=@rotation[day - 1] { slots.push(Slot { date: dates[i].text, day, period }) }
+    var count = @rotation[day - 1]
+    for (date, given) in @periods_lines {
+      if date == dates[i].text { count = given }
+    }
+
+    for period in 1..=count { slots.push(Slot { date: dates[i].text, day, period }) }
   }
 
   slots

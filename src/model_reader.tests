@@ -78,6 +78,7 @@ data Reading {
   holidays: List<(Text, Text)> = [],
   snow: List<(Text, Text)> = [],
   items: List<ModelItem> = [],
+  periods_lines: List<(Text, Int)> = [],
 }
 
 // Returns false if the line is malformed.
@@ -109,6 +110,10 @@ fn Reading.add_line(edit self, line: [u8]) -> Bool {
       @items.push(:fixed(date, ModelLesson { length, title }))
     }
     ["wait", date] if is_date(date) => @items.push(:wait(date))
+    ["periods", date, field] if is_date(date) => {
+      count = read_number(field, 0, 12) else return false
+      @periods_lines.push((date, count))
+    }
     else => return false
   }
 
@@ -150,6 +155,7 @@ pub fn expected_run(input: [u8]) -> CommandResult {
     holidays: reading.holidays.map(range => span_of(dates, range)),
     snow: reading.snow.map(range => span_of(dates, range)),
     items: reading.items,
+    periods_lines: reading.periods_lines,
   }
 
   CommandResult { stdout: case.expected_output(dates) }
