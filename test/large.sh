@@ -46,6 +46,19 @@ used 750002 skipped 126136 free 63054
 END
 sed -n '1p; 250000,250001p; 750000,750003p; 1750001,$p' out | diff expected -
 
+# The first 28 days of every month get ten counts each, and the last is 0. That leaves the periods
+# of the later days, and those of the term's first date, which is named once more. Searching all the
+# lines for each date would take minutes.
+awk 'BEGIN {
+  print "start 1900-01-01\nend 2199-12-31\nrotation 1\nlesson 2 Lab\nlesson 1 Notes"
+  for (count = 9; count >= 0; count--)
+    for (year = 1900; year <= 2199; year++)
+      for (month = 1; month <= 12; month++)
+        for (day = 1; day <= 28; day++) printf "periods %d-%02d-%02d %d\n", year, month, day, count
+  print "periods 1900-01-01 2"
+}' | "$PROGRAM" > out
+printf '1900-01-01 D1 1-2 Lab\n1900-01-29 D1 1-1 Notes\nused 3 skipped 0 free 6266\n' | diff - out
+
 title() { head -c 20000000 /dev/zero | tr '\0' x; }
 { printf 'start 2025-09-01\nend 2025-09-01\nrotation 1\nlesson 1 '; title; } | "$PROGRAM" > out
 { printf '2025-09-01 D1 1-1 '; title; printf '\nused 1 skipped 0 free 0\n'; } | cmp - out
