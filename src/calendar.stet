@@ -45,6 +45,23 @@ fn list_turns(plan: Plan) -> List<Turn> {
   found
 }
 
+// A `periods` line changes no date's rotation day, and no other date's periods.
+pub proof fn count_changes_only_its_date(plan: Plan, other: Plan, named: Date) {
+  require other == Plan { ..plan, own_counts: other.own_counts }
+  require every date: Date {
+    date == named or other.own_counts.get(date) == plan.own_counts.get(date)
+  }
+
+  claim list_turns(other).size == list_turns(plan).size
+  claim every i, turn in list_turns(plan) {
+    changed = list_turns(other)[i]
+    changed.date == turn.date
+      and changed.rotation_day == turn.rotation_day
+      and changed.is_snow == turn.is_snow
+      and (turn.date == named or changed.periods == turn.periods)
+  }
+}
+
 spec fn are_in_order(dates: [Turn]) -> Bool {
   every later in 0..dates.size {
     every earlier in 0..later { dates[earlier].date < dates[later].date }
@@ -173,6 +190,15 @@ fn make_schedule(plan: Plan) -> Schedule {
         and is_school_open(plan, turn.date)
         and 1 <= position.first_period
         and position.first_period + length_of(item) - 1 <= count_given(plan, turn)
+    }
+  }
+
+  // No lesson runs past the count that was given for its date.
+  claim every i, item in plan.items {
+    if position_of(plan, result, i) is some(position)
+        and date_of(plan, result, i) is some(date)
+        and plan.own_counts.get(date) is some(count) {
+      position.first_period + length_of(item) - 1 <= count
     }
   }
 

@@ -87,6 +87,13 @@ pub fn parse(input: [u8]) -> Plan {
       and listed_items(entries) == result.items
   }
 
+  // R12: a date has its own count just if a line gives it one, and the last such line wins.
+  claim if succeeds {
+    every date: Date {
+      result.own_counts.get(date) == counts_for(entries, date).last()
+    }
+  }
+
   proof lone_cr_stays_in_a_line(without_mark(input))
 
   var start: Date? = none, end: Date? = none, rotation: Rotation? = none
@@ -100,6 +107,9 @@ pub fn parse(input: [u8]) -> Plan {
     invariant holiday_ranges(entries[..index]) == holidays
     invariant snow_ranges(entries[..index]) == snow
     invariant listed_items(entries[..index]) == items
+    invariant every date: Date {
+      own_counts.get(date) == counts_for(entries[..index], date).last()
+    }
 
     malformed = Problem.malformed_line(index + 1)
     entry = parse_line(line) else fail malformed
@@ -172,6 +182,14 @@ spec fn holiday_ranges(entries: [Entry?]) -> List<DateRange> {
 
 spec fn snow_ranges(entries: [Entry?]) -> List<DateRange> {
   entries.filter_map(entry => if entry is some(:snow(range)) { some(range) } else { none })
+}
+
+spec fn counts_for(entries: [Entry?], date: Date) -> List<PeriodCount> {
+  entries.filter_map(entry => if entry is some(:periods(named, count)) and named == date {
+    some(count)
+  } else {
+    none
+  })
 }
 
 spec fn listed_items(entries: [Entry?]) -> List<Item> {
