@@ -43,6 +43,8 @@ pub fn place(periods: [PeriodCount], lessons: [FixedRequest]) -> Bookings {
     spec before = bookings
     if lesson.target is :on(date) and has_room(periods, bookings.reserved, date, lesson.length) {
       bookings.book(i, date, lesson.length)
+
+      // Its own date is the only one that it may have, so that's the first with room.
       proof book_earliest(periods, lessons, before, bookings, i, date)
     }
   }
@@ -57,6 +59,8 @@ pub fn place(periods: [PeriodCount], lessons: [FixedRequest]) -> Bookings {
     spec before = bookings
     if searches[lesson.length - 1].first_after(periods, bookings.reserved, snow_day) is some(date) {
       bookings.book(i, date, lesson.length)
+
+      // The search passed only dates that have no room.
       proof book_earliest(periods, lessons, before, bookings, i, date)
     }
   }
