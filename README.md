@@ -1,8 +1,8 @@
 # Rotating Day Lesson Calendar
 Dates one class's lessons on a rotating timetable. Holidays pause the rotation, snow days use up a
 turn, and double lessons stay on one date. A lesson can be fixed to a date, or made to wait for one.
-[SPEC.md](SPEC.md) has the format and the rules, and [NOTES.md](NOTES.md) has what was decided where
-it's silent.
+A date can have its own period count. [SPEC.md](SPEC.md) has the format and the rules, and
+[NOTES.md](NOTES.md) has what was decided where it's silent.
 
 ## Running it
 `stet build` writes the program to tmp/main. It takes no arguments, and reads standard input:
@@ -50,6 +50,26 @@ behind 1 Test
 used 4 skipped 0 free 1
 ```
 
+A `periods` line gives one date its own count, from 0 to 12, as for a half day or a long block. The
+rotation runs on as before, and a fixed lesson that's left too little room is unplaced, not moved.
+The line changes nothing on a weekend, a holiday, a snow day or a date outside the term.
+
+```sh
+tmp/main <<'END'
+start 2025-09-01
+end 2025-09-05
+rotation 2 2
+periods 2025-09-02 1
+lesson 2 Lab A
+lesson 2 Lab B
+END
+```
+```text
+2025-09-01 D1 1-2 Lab A
+2025-09-03 D1 1-2 Lab B
+used 4 skipped 1 free 4
+```
+
 It exits with 0 even if lessons are unplaced, 1 for an argument, 2 for a malformed line, 3 for a
 missing line, 4 if the term ends before it starts, and 5 if it can't read or write.
 
@@ -63,15 +83,19 @@ line's keyword is only tested. They take those dates, numbers and titles as they
   malformed, at that line or an earlier one. One byte-order mark is skipped, only at the very start.
   Putting one in front of a plan that doesn't begin with one gives the same plan, or the same problem
   with the same line number.
-- **The plan (src/plan.stet).** No line is lost, and lessons and waits keep their order. A plan is
-  refused just for these problems, and the first that applies wins: a line that can't be read or is a
-  second start, end or rotation (the earliest such line), a missing line, or an end before the start.
+- **The plan (src/plan.stet).** No line is lost, except a count that a later one replaces, and
+  lessons and waits keep their order. A plan is refused just for these problems, and the first that
+  applies wins: a line that can't be read or is a second start, end or rotation (the earliest such
+  line), a missing line, or an end before the start.
 - **Weekdays (src/term.stet).** Each Monday to Friday of the term is listed, once and in order, and
   no other date is. It's a holiday exactly when a holiday range has it, and otherwise a snow day
   exactly when a snow range has it.
 - **Turns (P1, src/turns.stet and src/calendar.stet).** A holiday gets no rotation day. Every other
-  weekday gets the next one, wrapping to 1 after the last, and has that day's periods, or none if it
-  snows.
+  weekday gets the next one, wrapping to 1 after the last. It has no periods if it snows. Otherwise
+  it has its own count if it was given one, or else that day's.
+- **A date's own count (src/plan.stet and src/calendar.stet).** A date has one just if a `periods`
+  line names it, and the last such line wins. No lesson runs past it. It changes no date's rotation
+  day, and no other date's periods.
 - **Fixed lessons (src/fixed.stet and src/calendar.stet).** Each gets the earliest empty periods on
   its own date. Then each on a snow day gets the earliest on a later date, and no other is moved. One
   is unplaced only if there are none. No ordinary lesson or wait changes where it goes.
@@ -82,8 +106,8 @@ line's keyword is only tested. They take those dates, numbers and titles as they
   skipped the empty ones before the last placed ordinary lesson, and free the other empty ones. They
   add up to the term's periods.
 - **The whole calendar (src/calendar.stet).** No period is booked twice. No lesson is on a weekend, a
-  holiday, a snow day or a date outside the term, or in a period that its rotation day doesn't have.
-  Each lesson has one line, in order, with its title and either its date, rotation day and periods or
+  holiday, a snow day or a date outside the term, or in a period that its date doesn't have. Each
+  lesson has one line, in order, with its title and either its date, rotation day and periods or
   `unplaced`. Then come just the `moved` and `behind` warnings that R11 calls for, with the right
   dates and counts. The totals come last.
 - **The command (src/main.stet).** Exit 0 means that it printed just that calendar. A plan that's
