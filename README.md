@@ -75,49 +75,54 @@ missing line, 4 if the term ends before it starts, and 5 if it can't read or wri
 
 ## What's proved
 The proofs reach from the input to the calendar that's printed, with one gap: reading what follows a
-line's keyword is only tested. They take those dates, numbers and titles as they were read.
-- **Lines (src/plan.stet).** Only blank lines and comments are passed over, and they always are if
-  they're valid UTF-8 and hold no lone CR. Any other line is refused, or taken as the kind that its
+line's keyword is only tested. So it isn't proved that a good line is accepted, that a bad date or
+number is refused, or that dates, numbers and titles are read as you wrote them. The rules below hold
+for the lines as they were read.
+- **Lines (src/plan.stet).** Blank lines and comments are ignored, if they're valid UTF-8 and hold no
+  lone CR (one that no LF follows). Every other line is either refused or read as the kind that its
   keyword names.
-- **Invisible characters (src/plan.stet).** A plan with a CR that no LF follows is refused as
-  malformed, at that line or an earlier one. One byte-order mark is skipped, only at the very start.
-  Putting one in front of a plan that doesn't begin with one gives the same plan, or the same problem
-  with the same line number.
-- **The plan (src/plan.stet).** No line is lost, except a count that a later one replaces, and
-  lessons and waits keep their order. A plan is refused just for these problems, and the first that
-  applies wins: a line that can't be read or is a second start, end or rotation (the earliest such
-  line), a missing line, or an end before the start.
-- **Weekdays (src/term.stet).** Each Monday to Friday of the term is listed, once and in order, and
-  no other date is. It's a holiday exactly when a holiday range has it, and otherwise a snow day
-  exactly when a snow range has it.
-- **Turns (P1, src/turns.stet and src/calendar.stet).** A holiday gets no rotation day. Every other
-  weekday gets the next one, wrapping to 1 after the last. It has no periods if it snows. Otherwise
-  it has its own count if it was given one, or else that day's.
-- **A date's own count (src/plan.stet and src/calendar.stet).** A date has one just if a `periods`
-  line names it, and the last such line wins. No lesson runs past it. It changes no date's rotation
-  day, and no other date's periods.
-- **Fixed lessons (src/fixed.stet and src/calendar.stet).** Each gets the earliest empty periods on
-  its own date. Then each on a snow day gets the earliest on a later date, and no other is moved. One
-  is unplaced only if there are none. No ordinary lesson or wait changes where it goes.
+- **Invisible characters (src/plan.stet).** A plan with a lone CR is refused as malformed, at that
+  line or an earlier one. One byte-order mark is skipped, only at the very start. Putting one in
+  front of a plan that doesn't begin with one doesn't change the answer.
+- **The plan (src/plan.stet).** Every line is kept, except a `periods` line that a later one
+  replaces. Lessons and waits keep their order.
+- **Refusals (src/plan.stet).** A plan is refused exactly when it has one of these problems, and the
+  first that applies wins: a malformed line (the earliest that can't be read, or is a second start,
+  end or rotation), a missing start, end or rotation, or an end before the start.
+- **Weekdays (src/term.stet).** The calendar has each Monday to Friday of the term, once and in
+  order, and no other date. A weekday is a holiday exactly when a `holiday` line covers it. Otherwise
+  it's a snow day exactly when a `snow` line covers it.
+- **The rotation (P1, src/turns.stet and src/calendar.stet).** A holiday gets no rotation day. Every
+  other weekday gets the next one, wrapping to 1 after the last. A snow day has no periods.
+- **Period counts (src/plan.stet and src/calendar.stet).** A weekday that isn't a holiday or a snow
+  day has the count from the last `periods` line that names it, or its rotation day's count if none
+  does. A `periods` line changes no date's rotation day, and no other date's periods.
+- **Fixed lessons (src/fixed.stet and src/calendar.stet).** In the order listed, each gets the
+  earliest empty periods that fit it on its own date. Then each one whose date is a snow day gets the
+  earliest that fit it on a later date. No other is moved. A fixed lesson is unplaced only if those
+  two steps find it no room. No ordinary lesson or wait changes where it goes.
 - **Ordinary lessons (P2 and P3, src/placement.stet and src/calendar.stet).** Each lies within one
-  date's empty periods, after the previous ordinary lesson, and not before any wait above it. It gets
-  the earliest such position, and is unplaced only if there's none or an earlier one is unplaced.
-- **Totals (R8 and P4, src/placement.stet).** Used counts the periods that either kind of lesson has,
-  skipped the empty ones before the last placed ordinary lesson, and free the other empty ones. They
-  add up to the term's periods.
-- **The whole calendar (src/calendar.stet).** No period is booked twice. No lesson is on a weekend, a
-  holiday, a snow day or a date outside the term, or in a period that its date doesn't have. Each
-  lesson has one line, in order, with its title and either its date, rotation day and periods or
-  `unplaced`. Then come just the `moved` and `behind` warnings that R11 calls for, with the right
-  dates and counts. The totals come last.
-- **The command (src/main.stet).** Exit 0 means that it printed just that calendar. A plan that's
-  accepted exits with 0 unless writing fails. One that's refused gets its problem's exit code, and
+  date's empty periods, after the previous ordinary lesson, and not before the date of any wait above
+  it. It gets the earliest such position, and is unplaced only if there's none or an earlier ordinary
+  lesson is unplaced.
+- **No clashes (src/calendar.stet).** No period is booked twice. No lesson is on a weekend, a
+  holiday, a snow day or a date outside the term, or runs past its date's count of periods.
+- **Totals (R8 and P4, src/placement.stet).** `used` counts the periods that either kind of lesson
+  has, `skipped` the empty ones before the last placed ordinary lesson, and `free` the other empty
+  ones. They add up to the term's periods.
+- **What's printed (src/calendar.stet).** Each lesson has one line, in order, with its title and
+  either its date, rotation day and periods or `unplaced`. Then come exactly the `moved` and `behind`
+  warnings that SPEC.md's R11 calls for, with the right dates and counts. The totals come last.
+- **The command (src/main.stet).** Exit 0 means that it printed that calendar and nothing else. An
+  accepted plan exits with 0, or 5 if writing fails. A refused plan gets its problem's exit code, and
   nothing on standard output. An argument gives exit 1, and input that can't be read exit 5.
 
-No input makes the program crash. Reading one line and working out the schedule always end.
+No input makes the program crash, as long as there's memory enough: it holds the whole plan and
+calendar at once. Reading one line and working out the schedule always end, but how long they take
+isn't proved.
 
-The proofs take the Gregorian calendar, how a date or a number is written, and where lines end from
-Stet's library. They don't cover time or memory.
+The proofs trust Stet's library for the Gregorian calendar, for how a date or a number is written,
+and for where lines end.
 
 ## What's only tested
 - Reading a line that has a keyword: whether it's accepted, and its numbers, dates, title and limits.
