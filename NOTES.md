@@ -1,11 +1,7 @@
 # Notes
 
 ## Open questions about the spec
-- Should a `periods` line open a weekend, a holiday, a snow day or a date outside the term? The
-  ticket says "on DATE my class has N periods" and makes no exception, but it doesn't lift rule 2
-  below. So the rule is kept: such a line is accepted and changes nothing (R13).
-- Should a fixed lesson still move off a snow day whose `periods` line leaves it too little room? It
-  does, since it's the snow that took its date, just as when its rotation day has no periods (R6).
+None.
 
 ## Rules that must always hold
 1. A holiday pauses the rotation, and a snow day uses up its turn (P1).

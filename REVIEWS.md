@@ -1,4 +1,5 @@
 # Reviews
+The owner has since answered questions 1 to 6 below, and SPEC.md has the rules that hold today.
 
 ## 2027-01-06, at 20c456c
 No bug found.
