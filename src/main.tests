@@ -154,7 +154,7 @@ test "a fixed lesson with no room on its date is unplaced, and stops no other" w
     + "lesson 1 Intro\n"
   stdout = "unplaced Holiday\nunplaced Saturday\nunplaced Early\nunplaced No class\n"
     + "2025-09-04 D3 1-1 Quiz\nunplaced Too long\n2025-09-04 D3 2-2 Talk\n"
-    + "2025-09-01 D1 1-1 Intro\nused 3 skipped 0 free 1\n"
+    + "2025-09-01 D1 1-1 Intro\nignored line 5\nused 3 skipped 0 free 1\n"
   expect_run(input, CommandResult { stdout })
 }
 
@@ -283,6 +283,37 @@ test "a fixed lesson on a snow day moves, whatever count that date was given" wi
     + "fixed 2025-09-02 1 Test\n"
   stdout = "2025-09-03 D1 1-1 Test\nmoved 2025-09-02 Test\nused 1 skipped 0 free 3\n"
   expect_run(input, CommandResult { stdout })
+}
+
+const two_weeks = "start 2025-09-01\nend 2025-09-12\nrotation 1\n"
+
+test "a holiday or snow day with a mistyped year gets a warning" with scenarios {
+  line = each("holiday", "snow") + each(" 2024-09-01\n", " 2052-09-01\n")
+  stdout = "2025-09-01 D1 1-1 Intro\nignored line 4\nused 1 skipped 0 free 9\n"
+  expect_run(two_weeks + line + "lesson 1 Intro\n", CommandResult { stdout })
+}
+
+test "a wait before the term gets a warning" with scenarios {
+  stdout = "2025-09-01 D1 1-1 Books\nignored line 4\nused 1 skipped 0 free 9\n"
+  expect_run(two_weeks + "wait 2024-09-08\nlesson 1 Books\n", CommandResult { stdout })
+}
+
+test "a line that reaches the term, a late wait and a fixed lesson get no warning" with scenarios {
+  input = two_weeks
+    + "holiday 2025-08-25 2025-09-01\nsnow 2025-09-12 2025-09-20\nsnow 2025-09-06\n"
+    + "holiday 2025-09-01\nwait 2025-09-01\nperiods 2025-09-02 3\nperiods 2025-09-02 1\n"
+    + "lesson 1 Intro\nwait 2026-09-08\nlesson 1 Books\nfixed 2024-09-03 1 Test\n"
+  stdout = "2025-09-02 D1 1-1 Intro\nunplaced Books\nunplaced Test\nused 1 skipped 0 free 7\n"
+  expect_run(input, CommandResult { stdout })
+}
+
+test "a range around the whole term gets no warning" with scenarios {
+  input = two_weeks + each("holiday", "snow") + " 2025-08-31 2025-09-13\n"
+  expect_run(input, CommandResult { stdout: "used 0 skipped 0 free 0\n" })
+}
+
+test "a refused plan gets no warnings" with scenarios {
+  expect_failure(two_weeks + "holiday 2024-09-01\nlesson 3 Intro\n", 2, "malformed line 5")
 }
 
 // Each input has to get the model's exit code, calendar and message.
