@@ -11,7 +11,8 @@ fn topics(lengths: [Int]) -> List<ModelItem> {
 }
 
 fn expect_agreement(case: Case, dates: [ModelDate]) {
-  expect report(plan.parse(case.input(dates))) == case.expected_output(dates)
+  input = case.input(dates)
+  expect report(plan.parse(input)) == case.expected_output(dates, input.lines())
 }
 
 // These are small, so that terms, holidays and snow often overlap.
@@ -70,17 +71,63 @@ test "a crowded term with lessons tied to dates matches the model" (seed: u32) {
 }
 
 // There are few dates, so lines often name the same one, a date off or a fixed lesson's.
+fn draw_case_with_counts(edit rng: Rng, dates: [ModelDate]) -> Case {
+  var case = draw_case(edit rng, dates)
+  for _ in 0..=rng.below(20) {
+    count = [0, 0, 1, 1, 2, 3, 5, 12][rng.below(8)]
+    case.periods_lines.push((dates[rng.below(dates.size)].text, count))
+  }
+
+  case
+}
+
 test "a crowded term whose dates have their own counts matches the model" (seed: u32) {
   var rng = random.new(seed)
   dates = model_dates(2024, 2024)[50..68]
   for _ in 0..20 {
-    var case = draw_case(edit rng, dates)
-    for _ in 0..=rng.below(20) {
-      count = [0, 0, 1, 1, 2, 3, 5, 12][rng.below(8)]
-      case.periods_lines.push((dates[rng.below(dates.size)].text, count))
+    expect_agreement(draw_case_with_counts(edit rng, dates), dates)
+  }
+}
+
+// The next two tests use neither the model nor the rule for which lines get a warning.
+fn draw_shuffled_lines(seed: u32) -> List<Text> {
+  var rng = random.new(seed)
+  dates = model_dates(2024, 2024)[50..68]
+  var lines = draw_case_with_counts(edit rng, dates).input(dates).lines().map(line => "{line}")
+  rng.shuffle(edit lines)
+  lines
+}
+
+fn answer_with(lines: [Text], at: Int, replacement: Str) -> Text {
+  var changed = copy lines
+  changed[at] = replacement
+  report(plan.parse(changed.join("\n")))
+}
+
+test "making an ignored line a comment only removes its warning" (seed: u32) {
+  lines = draw_shuffled_lines(seed)
+  answer = report(plan.parse(lines.join("\n")))
+  for at, line in lines {
+    warning = "ignored line {at + 1}\n"
+    if answer.contains(warning) {
+      expect answer_with(lines, at, "# {line}") == answer.replace_first(warning, "")
+    }
+  }
+}
+
+test "no line is lost in silence to a mistyped year" (seed: u32) {
+  lines = draw_shuffled_lines(seed)
+  for at, line in lines {
+    // A fixed lesson in another year, or a lesson that waits for a later one, shows as unplaced.
+    years: List<Text> = match line.cut(' ').0 {
+      "holiday" | "snow" => ["1924", "2023", "2025", "2042"]
+      "wait" => ["1924", "2023"]
+      else => []
     }
 
-    expect_agreement(case, dates)
+    for year in years {
+      expect answer_with(lines, at, line.replace("2024", year)).contains("ignored line {at + 1}\n")
+    }
   }
 }
 

@@ -391,7 +391,9 @@ test "drawn plans reach every outcome, and agree with the model on each" with sc
     expect runs.count(run => run.stdout.contains(part)) >= 50
   }
 
-  for warning in ["\nmoved ", "\nbehind "] { expect runs.any(run => run.stdout.contains(warning)) }
+  for warning in ["\nmoved ", "\nbehind ", "\nignored line "] {
+    expect runs.any(run => run.stdout.contains(warning))
+  }
 }
 
 // Drawn plans can miss one pairing, such as a misspelled keyword on a line that's otherwise right.

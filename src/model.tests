@@ -120,7 +120,20 @@ fn Case.is_snow_day(self, dates: [ModelDate], text: Str) -> Bool {
     and not @holidays.any(span => span.first <= i <= span.last)
 }
 
-pub fn Case.expected_output(self, dates: [ModelDate]) -> Text {
+fn Case.is_ignored(self, dates: [ModelDate], line: Str) -> Bool {
+  term = dates[@term.first..@term.last + 1]
+  fields = line.words().list()
+  match fields {
+    ["holiday" | "snow", first, ..] => {
+      not term.any(date => first <= date.text <= fields[fields.size - 1])
+    }
+    ["wait", date] => date < term[0].text
+    else => false
+  }
+}
+
+// `lines` are those of the input that the case came from, since a warning may name one.
+pub fn Case.expected_output(self, dates: [ModelDate], lines: [Str]) -> Text {
   // Each item's place is the index of its first slot.
   var slots = @slots(dates), places: List<Int?> = List.filled(@items.size, none)
   for i, item in @items {
@@ -163,6 +176,10 @@ pub fn Case.expected_output(self, dates: [ModelDate]) -> Text {
     }
 
     if behind > 0 { output += "behind {behind} {lesson.title}\n" }
+  }
+
+  for index, line in lines {
+    if @is_ignored(dates, line) { output += "ignored line {index + 1}\n" }
   }
 
   // Each of the term's periods is counted once, so agreeing with this also tests P4.

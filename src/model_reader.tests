@@ -136,7 +136,8 @@ fn refusal(exit_code: Int, message: Str) -> CommandResult {
 pub fn expected_run(input: [u8]) -> CommandResult {
   var reading = Reading {}
   skipped = if input is [0xef, 0xbb, 0xbf, ..] { 3 } else { 0 }
-  for index, line in split_lines(input[skipped..]) {
+  lines = split_lines(input[skipped..])
+  for index, line in lines {
     if not reading.add_line(line) { return refusal(2, "malformed line {index + 1}") }
   }
 
@@ -158,5 +159,6 @@ pub fn expected_run(input: [u8]) -> CommandResult {
     periods_lines: reading.periods_lines,
   }
 
-  CommandResult { stdout: case.expected_output(dates) }
+  texts = lines.map(line => line.utf8() else panic("each line was checked"))
+  CommandResult { stdout: case.expected_output(dates, texts) }
 }
