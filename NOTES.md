@@ -21,6 +21,8 @@ None.
 11. No ordinary lesson is dated before a wait that's listed above it.
 12. No lesson runs past the count that I last gave for its date.
 13. A `periods` line changes no date's rotation day, and no other date's periods.
+14. A line gets an `ignored` warning exactly when R14 says so, and turning that line into a comment
+    changes nothing in the answer but to remove its warning.
 
 ## Other rules
 - A comment has to be valid UTF-8 too.

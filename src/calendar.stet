@@ -4,7 +4,7 @@ part proofs/calendar
 import time { Date }
 import ./fixed { Bookings, FixedRequest, Target }
 import ./placement { PeriodCount, Position, Request, Totals }
-import ./plan { FixedLesson, Item, Lesson, Plan }
+import ./plan { DateRule, DatedLine, FixedLesson, Item, Lesson, Plan }
 import ./term
 import ./turns
 
@@ -294,6 +294,25 @@ spec fn do_clash(plan: Plan, schedule: Schedule, i: Int, j: Int) -> Bool {
     and other.first_period < one.first_period + length_of(plan.items[i])
 }
 
+fn is_ignored(plan: Plan, rule: DateRule) -> Bool {
+  claim result == deserves_warning(plan, rule)
+
+  match rule {
+    :days_off(range) => range.last < plan.term.first or plan.term.last < range.first
+    :wait(date) => date < plan.term.first
+  }
+}
+
+// R14: whether a line is one that has to get an `ignored` warning.
+spec fn deserves_warning(plan: Plan, rule: DateRule) -> Bool {
+  match rule {
+    :days_off(range) => every date: Date {
+      not (range.first <= date <= range.last and plan.term.first <= date <= plan.term.last)
+    }
+    :wait(date) => date < plan.term.first
+  }
+}
+
 // Returns a line for each lesson, then the warnings, and then a line for the totals.
 pub fn report(plan: Plan) -> Text {
   // Every lesson is printed once, in order and with its title, and the text says what was
@@ -302,6 +321,7 @@ pub fn report(plan: Plan) -> Text {
   claim result.bytes
     == range_list(0, plan.items.size).flat_map(i => lesson_line(plan, scheduled, i))
       + range_list(0, plan.items.size).flat_map(i => warning_lines(plan, scheduled, i))
+      + plan.dated_lines.flat_map(line => ignored_line(plan, line))
       + totals_line(scheduled.totals)
 
   schedule = make_schedule(plan)
@@ -339,6 +359,7 @@ pub fn report(plan: Plan) -> Text {
   }
 
   output.add(warnings)
+  add_ignored_lines(edit output, plan)
   totals = schedule.totals
   output.add("used {totals.used} skipped {totals.skipped} free {totals.free}\n")
   output
@@ -351,6 +372,15 @@ fn add_lesson_line(edit output: Text, dates: [Turn], lesson: Lesson, placed: Pos
     output.add("{turn.date} D{turn.rotation_day} {span} {lesson.title}\n")
   } else {
     output.add("unplaced {lesson.title}\n")
+  }
+}
+
+fn add_ignored_lines(edit output: Text, plan: Plan) {
+  claim output.bytes
+    == (old output).bytes + plan.dated_lines.flat_map(line => ignored_line(plan, line))
+
+  for line in plan.dated_lines {
+    if is_ignored(plan, line.rule) { output.add("ignored line {line.number}\n") }
   }
 }
 
@@ -400,6 +430,11 @@ spec fn is_behind(plan: Plan, schedule: Schedule, i: Int, deadline: Position) ->
   if plan.items.get(i) is not some(:lesson(_)) { return false }
   position = position_of(plan, schedule, i) else return true
   placement.begins_after(position, deadline)
+}
+
+spec fn ignored_line(plan: Plan, line: DatedLine) -> [u8] {
+  if not deserves_warning(plan, line.rule) { return [] }
+  "ignored line ".bytes + signed_decimal(line.number) + "\n"
 }
 
 spec fn totals_line(totals: Totals) -> [u8] {

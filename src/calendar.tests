@@ -119,9 +119,10 @@ test "no line is lost in silence to a mistyped year" (seed: u32) {
   lines = draw_shuffled_lines(seed)
   for at, line in lines {
     // A fixed lesson in another year, or a lesson that waits for a later one, shows as unplaced.
+    // These are all leap years, so that February 29 is still a date.
     years: List<Text> = match line.cut(' ').0 {
-      "holiday" | "snow" => ["1924", "2023", "2025", "2042"]
-      "wait" => ["1924", "2023"]
+      "holiday" | "snow" => ["1924", "2020", "2028", "2124"]
+      "wait" => ["1924", "2020"]
       else => []
     }
 

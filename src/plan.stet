@@ -20,6 +20,12 @@ pub data FixedLesson { date: Date, lesson: Lesson }
 // otherwise make every item larger, and a long plan of ordinary lessons slower.
 pub type Item = lesson(Lesson) | fixed(Frozen<FixedLesson>) | wait(Date)
 
+// What a line asks of certain dates. If they're the wrong ones, the line has no effect.
+pub type DateRule = days_off(DateRange) | wait(Date)
+
+// Lines are numbered from 1, as in a refusal.
+pub data DatedLine { number: Int, rule: DateRule }
+
 pub data Plan {
   term: DateRange,
   rotation: Rotation,
@@ -27,6 +33,7 @@ pub data Plan {
   snow: List<DateRange>,
   own_counts: Map<Date, PeriodCount>,
   items: List<Item>,
+  dated_lines: List<DatedLine>,
 }
 
 pub type Problem =
@@ -38,7 +45,7 @@ pub type Problem =
 
 // What one line says.
 type Entry =
-  | ignored
+  | comment  // or a blank line
   | start(Date)
   | end(Date)
   | rotation(Rotation)
@@ -85,6 +92,7 @@ pub fn parse(input: [u8]) -> Plan {
       and holiday_ranges(entries) == result.holidays
       and snow_ranges(entries) == result.snow
       and listed_items(entries) == result.items
+      and numbered_rules(entries) == result.dated_lines.map(line => (line.number, line.rule))
   }
 
   // R12: a date has its own count just if a line gives it one, and the last such line wins.
@@ -98,7 +106,7 @@ pub fn parse(input: [u8]) -> Plan {
 
   var start: Date? = none, end: Date? = none, rotation: Rotation? = none
   var holidays = List<DateRange>(), snow = List<DateRange>(), items = List<Item>()
-  var own_counts = Map<Date, PeriodCount>()
+  var own_counts = Map<Date, PeriodCount>(), dated_lines = List<DatedLine>()
   for index, line in without_mark(input).lines() {
     invariant every i in 0..index { not is_malformed(entries, i) }
     invariant starts(entries[..index]) == if start is some(date) { [date] } else { [] }
@@ -107,14 +115,17 @@ pub fn parse(input: [u8]) -> Plan {
     invariant holiday_ranges(entries[..index]) == holidays
     invariant snow_ranges(entries[..index]) == snow
     invariant listed_items(entries[..index]) == items
+    invariant numbered_rules(entries[..index]) == dated_lines.map(done => (done.number, done.rule))
     invariant every date: Date {
       own_counts.get(date) == counts_for(entries[..index], date).last()
     }
 
-    malformed = Problem.malformed_line(index + 1)
+    number = index + 1
+    malformed = Problem.malformed_line(number)
     entry = parse_line(line) else fail malformed
+    if date_rule(entry) is some(rule) { dated_lines.push(DatedLine { number, rule }) }
     match take entry {
-      :ignored => {}
+      :comment => {}
       :start(date) if start is none => start = date
       :end(date) if end is none => end = date
       :rotation(counts) if rotation is none => rotation = counts
@@ -130,7 +141,16 @@ pub fn parse(input: [u8]) -> Plan {
   last = end else fail Problem.missing_end
   counts = rotation else fail Problem.missing_rotation
   dates = DateRange.between(first, last) else fail Problem.end_before_start
-  Plan { term: dates, rotation: counts, holidays, snow, own_counts, items }
+  Plan { term: dates, rotation: counts, holidays, snow, own_counts, items, dated_lines }
+}
+
+fn date_rule(entry: Entry) -> DateRule? {
+  match entry {
+    :holiday(range) | :snow(range) => :days_off(range)
+    :item(:wait(date)) => :wait(date)
+    :comment | :start(_) | :end(_) | :rotation(_) | :periods(_, _) => none
+    :item(:lesson(_) | :fixed(_)) => none
+  }
 }
 
 fn without_mark(input: [u8]) -> [u8] {
@@ -160,7 +180,7 @@ spec fn is_malformed(entries: [Entry?], index: Int) -> Bool {
     :start(_) => not starts(entries[..index]).is_empty()
     :end(_) => not ends(entries[..index]).is_empty()
     :rotation(_) => not rotations(entries[..index]).is_empty()
-    :ignored | :holiday(_) | :snow(_) | :periods(_, _) | :item(_) => false
+    :comment | :holiday(_) | :snow(_) | :periods(_, _) | :item(_) => false
   }
 }
 
@@ -196,19 +216,28 @@ spec fn listed_items(entries: [Entry?]) -> List<Item> {
   entries.filter_map(entry => if entry is some(:item(item)) { some(item) } else { none })
 }
 
+spec fn numbered_rules(entries: [Entry?]) -> List<(Int, DateRule)> {
+  last = entries.last() else return []
+  numbered_rules(entries[..entries.size - 1]) + match last {
+    some(:holiday(range) | :snow(range)) => [(entries.size, DateRule.days_off(range))]
+    some(:item(:wait(date))) => [(entries.size, DateRule.wait(date))]
+    else => []
+  }
+}
+
 // This and the other parsers below return none for malformed text.
 fn parse_line(line: [u8]) -> Entry? {
   // A line comes without its LF or CRLF, so any CR that's left in it is a lone one.
   claim if line.has('\r') { result is none }
 
   // Only a blank line or a comment is passed over, and one that isn't UTF-8 or has a CR never is.
-  claim (result is some(:ignored))
+  claim (result is some(:comment))
     == (is_utf8(line) and not line.has('\r') and first_field(line) is [] | ['#', ..])
 
   // No line is taken for another kind, such as a holiday for a snow day.
   claim if result is some(entry) {
     match entry {
-      :ignored => true
+      :comment => true
       :start(_) => first_field(line) == "start".bytes
       :end(_) => first_field(line) == "end".bytes
       :rotation(_) => first_field(line) == "rotation".bytes
@@ -227,7 +256,7 @@ fn parse_line(line: [u8]) -> Entry? {
   if line.has('\r') { return none }
 
   text = (try line.utf8()).trim_chars(blanks)
-  if text.is_empty() or text.starts_with("#") { return :ignored }
+  if text.is_empty() or text.starts_with("#") { return :comment }
 
   (keyword, rest) = cut_field(text)
   match keyword {
