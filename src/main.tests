@@ -274,6 +274,7 @@ test "a count opens no weekend, holiday, snow day or date outside the term" with
     + "periods 2025-09-06 2\nperiods 2025-09-09 2\nfixed 2025-09-06 1 Trip\nlesson 1 Intro\n"
     + "lesson 1 Notes\nlesson 2 Lab\n"
   stdout = "unplaced Trip\n2025-09-01 D1 1-1 Intro\n2025-09-04 D3 1-1 Notes\nunplaced Lab\n"
+    + "ignored line 6\nignored line 7\nignored line 8\nignored line 9\nignored line 10\n"
     + "used 2 skipped 0 free 2\n"
   expect_run(input, CommandResult { stdout })
 }
@@ -281,7 +282,8 @@ test "a count opens no weekend, holiday, snow day or date outside the term" with
 test "a fixed lesson on a snow day moves, whatever count that date was given" with scenarios {
   input = "start 2025-09-01\nend 2025-09-05\nrotation 1\nsnow 2025-09-02\nperiods 2025-09-02 0\n"
     + "fixed 2025-09-02 1 Test\n"
-  stdout = "2025-09-03 D1 1-1 Test\nmoved 2025-09-02 Test\nused 1 skipped 0 free 3\n"
+  stdout =
+    "2025-09-03 D1 1-1 Test\nmoved 2025-09-02 Test\nignored line 5\nused 1 skipped 0 free 3\n"
   expect_run(input, CommandResult { stdout })
 }
 
@@ -310,6 +312,26 @@ test "a line that reaches the term, a late wait and a fixed lesson get no warnin
 test "a range around the whole term gets no warning" with scenarios {
   input = two_weeks + each("holiday", "snow") + " 2025-08-31 2025-09-13\n"
   expect_run(input, CommandResult { stdout: "used 0 skipped 0 free 0\n" })
+}
+
+test "a count for a closed date gets a warning, after the other warnings" with scenarios {
+  input = two_weeks
+    + "snow 2025-09-02\nperiods 2025-09-02 1\nfixed 2025-09-02 1 Test\n"
+    + "periods 2025-09-06 2\nfixed 2025-09-06 1 Makeup\nlesson 1 Intro\nfixed 2025-09-01 1 Quiz\n"
+  stdout = "2025-09-03 D1 1-1 Test\nunplaced Makeup\n2025-09-04 D1 1-1 Intro\n"
+    + "2025-09-01 D1 1-1 Quiz\nmoved 2025-09-02 Test\nbehind 1 Quiz\nignored line 5\n"
+    + "ignored line 7\nused 3 skipped 0 free 6\n"
+  expect_run(input, CommandResult { stdout })
+}
+
+test "each ignored line gets one warning, in order, even with no lessons" with scenarios {
+  input = "\u{feff}# dates\r\n\r\nperiods 2052-09-02 0\r\nsnow 2025-09-06 2025-09-09\r\n"
+    + "periods 2025-09-03 4\r\nwait 2025-08-31\r\nperiods 2025-09-03 2\r\n"
+    + "holiday 2025-08-25 2025-08-31\r\nholiday 2025-09-03\r\nstart 2025-09-01\r\n"
+    + "end 2025-09-05\r\nrotation 1\r\n"
+  stdout = "ignored line 3\nignored line 4\nignored line 5\nignored line 6\nignored line 7\n"
+    + "ignored line 8\nused 0 skipped 0 free 4\n"
+  expect_run(input, CommandResult { stdout })
 }
 
 test "a refused plan gets no warnings" with scenarios {
