@@ -89,7 +89,7 @@ test "a crowded term whose dates have their own counts matches the model" (seed:
   }
 }
 
-// The next two tests use neither the model nor the rule for which lines get a warning.
+// The next three tests use neither the model nor the rule for which lines get a warning.
 fn draw_shuffled_lines(seed: u32) -> List<Text> {
   var rng = random.new(seed)
   dates = model_dates(2024, 2024)[50..68]
@@ -121,7 +121,7 @@ test "no line is lost in silence to a mistyped year" (seed: u32) {
     // A fixed lesson in another year, or a lesson that waits for a later one, shows as unplaced.
     // These are all leap years, so that February 29 is still a date.
     years: List<Text> = match line.cut(' ').0 {
-      "holiday" | "snow" => ["1924", "2020", "2028", "2124"]
+      "holiday" | "snow" | "periods" => ["1924", "2020", "2028", "2124"]
       "wait" => ["1924", "2020"]
       else => []
     }
@@ -129,6 +129,15 @@ test "no line is lost in silence to a mistyped year" (seed: u32) {
     for year in years {
       expect answer_with(lines, at, line.replace("2024", year)).contains("ignored line {at + 1}\n")
     }
+  }
+}
+
+test "the last count for a date is either used or warned of, and never both" (seed: u32) {
+  lines = draw_shuffled_lines(seed) + [""]
+  for date in model_dates(2024, 2024)[49..69] {
+    fewest = answer_with(lines, lines.size - 1, "periods {date.text} 0")
+    most = answer_with(lines, lines.size - 1, "periods {date.text} 12")
+    expect fewest.contains("ignored line {lines.size}\n") == (fewest == most)
   }
 }
 

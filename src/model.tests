@@ -120,6 +120,14 @@ fn Case.is_snow_day(self, dates: [ModelDate], text: Str) -> Bool {
     and not @holidays.any(span => span.first <= i <= span.last)
 }
 
+fn Case.is_open(self, dates: [ModelDate], text: Str) -> Bool {
+  i = dates.find_where(date => date.text == text) else return false
+  dates[i].is_weekday
+    and @term.first <= i <= @term.last
+    and not @snow.any(span => span.first <= i <= span.last)
+    and not @holidays.any(span => span.first <= i <= span.last)
+}
+
 fn Case.is_ignored(self, dates: [ModelDate], line: Str) -> Bool {
   term = dates[@term.first..@term.last + 1]
   fields = line.words().list()
@@ -128,6 +136,7 @@ fn Case.is_ignored(self, dates: [ModelDate], line: Str) -> Bool {
       not term.any(date => first <= date.text <= fields[fields.size - 1])
     }
     ["wait", date] => date < term[0].text
+    ["periods", date, _] => not @is_open(dates, date)
     else => false
   }
 }
