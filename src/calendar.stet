@@ -294,12 +294,17 @@ spec fn do_clash(plan: Plan, schedule: Schedule, i: Int, j: Int) -> Bool {
     and other.first_period < one.first_period + length_of(plan.items[i])
 }
 
-fn is_ignored(plan: Plan, rule: DateRule) -> Bool {
-  claim result == deserves_warning(plan, rule)
+fn is_ignored(plan: Plan, dates: [Turn], rule: DateRule) -> Bool {
+  proved require dates == list_turns(plan)
+
+  claim result == deserves_warning(plan, rule) by {
+    if rule is :periods(date) and is_school_open(plan, date) { open_date_takes_a_turn(plan, date) }
+  }
 
   match rule {
     :days_off(range) => range.last < plan.term.first or plan.term.last < range.first
     :wait(date) => date < plan.term.first
+    :periods(date) => target_for(dates, date) is not :on(_)
   }
 }
 
@@ -310,6 +315,7 @@ spec fn deserves_warning(plan: Plan, rule: DateRule) -> Bool {
       not (range.first <= date <= range.last and plan.term.first <= date <= plan.term.last)
     }
     :wait(date) => date < plan.term.first
+    :periods(date) => not is_school_open(plan, date)
   }
 }
 
@@ -359,7 +365,7 @@ pub fn report(plan: Plan) -> Text {
   }
 
   output.add(warnings)
-  add_ignored_lines(edit output, plan)
+  add_ignored_lines(edit output, plan, schedule.dates)
   totals = schedule.totals
   output.add("used {totals.used} skipped {totals.skipped} free {totals.free}\n")
   output
@@ -375,12 +381,14 @@ fn add_lesson_line(edit output: Text, dates: [Turn], lesson: Lesson, placed: Pos
   }
 }
 
-fn add_ignored_lines(edit output: Text, plan: Plan) {
+fn add_ignored_lines(edit output: Text, plan: Plan, dates: [Turn]) {
+  proved require dates == list_turns(plan)
+
   claim output.bytes
     == (old output).bytes + plan.dated_lines.flat_map(line => ignored_line(plan, line))
 
   for line in plan.dated_lines {
-    if is_ignored(plan, line.rule) { output.add("ignored line {line.number}\n") }
+    if is_ignored(plan, dates, line.rule) { output.add("ignored line {line.number}\n") }
   }
 }
 

@@ -21,7 +21,7 @@ pub data FixedLesson { date: Date, lesson: Lesson }
 pub type Item = lesson(Lesson) | fixed(Frozen<FixedLesson>) | wait(Date)
 
 // What a line asks of certain dates. If they're the wrong ones, the line has no effect.
-pub type DateRule = days_off(DateRange) | wait(Date)
+pub type DateRule = days_off(DateRange) | wait(Date) | periods(Date)
 
 // Lines are numbered from 1, as in a refusal.
 pub data DatedLine { number: Int, rule: DateRule }
@@ -148,8 +148,8 @@ fn date_rule(entry: Entry) -> DateRule? {
   match entry {
     :holiday(range) | :snow(range) => :days_off(range)
     :item(:wait(date)) => :wait(date)
-    :comment | :start(_) | :end(_) | :rotation(_) | :periods(_, _) => none
-    :item(:lesson(_) | :fixed(_)) => none
+    :periods(date, _) => :periods(date)
+    :comment | :start(_) | :end(_) | :rotation(_) | :item(:lesson(_) | :fixed(_)) => none
   }
 }
 
@@ -221,6 +221,7 @@ spec fn numbered_rules(entries: [Entry?]) -> List<(Int, DateRule)> {
   numbered_rules(entries[..entries.size - 1]) + match last {
     some(:holiday(range) | :snow(range)) => [(entries.size, DateRule.days_off(range))]
     some(:item(:wait(date))) => [(entries.size, DateRule.wait(date))]
+    some(:periods(date, _)) => [(entries.size, DateRule.periods(date))]
     else => []
   }
 }

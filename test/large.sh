@@ -48,16 +48,41 @@ sed -n '1p; 250000,250001p; 750000,750003p; 1750001,$p' out | diff expected -
 
 # The first 28 days of every month get ten counts each, and the last is 0. That leaves the periods
 # of the later days, and those of the term's first date, which is named once more. Searching all the
-# lines for each date would take minutes.
+# lines for each date would take minutes. Each line that names a weekend gets a warning.
 awk 'BEGIN {
   print "start 1900-01-01\nend 2199-12-31\nrotation 1\nlesson 2 Lab\nlesson 1 Notes"
-  for (count = 9; count >= 0; count--)
+  print "1900-01-01 D1 1-2 Lab\n1900-01-29 D1 1-1 Notes" > "expected"
+  split("31 28 31 30 31 30 31 31 30 31 30 31", month_size)
+  line = 5
+  for (count = 9; count >= 0; count--) {
+    elapsed = 0
     for (year = 1900; year <= 2199; year++)
-      for (month = 1; month <= 12; month++)
-        for (day = 1; day <= 28; day++) printf "periods %d-%02d-%02d %d\n", year, month, day, count
+      for (month = 1; month <= 12; month++) {
+        for (day = 1; day <= 28; day++) {
+          printf "periods %d-%02d-%02d %d\n", year, month, day, count
+          line++
+          if ((elapsed + day - 1) % 7 >= 5) printf "ignored line %d\n", line > "expected"
+        }
+        elapsed += month_size[month] + (month == 2 && year % 4 == 0 && year != 1900 && year != 2100)
+      }
+  }
   print "periods 1900-01-01 2"
+  print "used 3 skipped 0 free 6266" > "expected"
 }' | "$PROGRAM" > out
-printf '1900-01-01 D1 1-2 Lab\n1900-01-29 D1 1-1 Notes\nused 3 skipped 0 free 6266\n' | diff - out
+cmp expected out
+
+# Checking each of these counts against each range would take minutes. All the counts are for dates
+# off, and all the waits are before the term.
+awk 'BEGIN {
+  print "start 1900-01-02\nend 2199-12-31\nrotation 1"
+  for (i = 1; i <= 250000; i++) {
+    print "holiday 1900-01-02 1999-12-31\nsnow 2000-01-01 2199-12-30"
+    print "periods 2199-12-30 2\nwait 1900-01-01"
+    printf "ignored line %d\nignored line %d\n", 4 * i + 2, 4 * i + 3 > "expected"
+  }
+  print "used 0 skipped 0 free 1" > "expected"
+}' | "$PROGRAM" > out
+cmp expected out
 
 title() { head -c 20000000 /dev/zero | tr '\0' x; }
 { printf 'start 2025-09-01\nend 2025-09-01\nrotation 1\nlesson 1 '; title; } | "$PROGRAM" > out

@@ -28,6 +28,18 @@ proof fn turn_days_rise(plan: Plan) {
   )
 }
 
+proof fn open_date_takes_a_turn(plan: Plan, date: Date) {
+  require is_school_open(plan, date)
+  claim any turn in list_turns(plan) { turn.date == date }
+
+  day = time.epoch_day(date)
+  prove plan.term.days()[day - time.epoch_day(plan.term.first)] == day
+  prove term.is_weekday(day)
+  prove not term.is_covered(plan.holidays, day)
+  prove plan.term.days().filter(term.is_weekday).has(day)
+  prove turn_days(plan).has(day)
+}
+
 // Each lesson has its own index among those of its kind.
 proof fn counts_rise(items: [Item]) {
   claim every later in 0..=items.size {
