@@ -334,6 +334,25 @@ test "each ignored line gets one warning, in order, even with no lessons" with s
   expect_run(input, CommandResult { stdout })
 }
 
+test "a pasted line break makes its line malformed" with scenarios {
+  lines = each(
+    "# closed\u{2028}holiday 2025-09-01\nlesson 1 Intro\n",
+    "lesson 1 Intro\u{2028}lesson 1 Lab\n",
+  )
+  expect_failure(two_weeks + lines, 2, "malformed line 4")
+}
+
+test "the first line with a pasted line break is named, and there's no warning" with scenarios {
+  input = two_weeks + "holiday 2024-09-01\nlesson 1 Intro\u{b}lesson 1 Lab\n# end\u{2029}\n"
+  expect_failure(input, 2, "malformed line 5")
+}
+
+test "characters that only share bytes with a line break are kept" with scenarios {
+  title = "\u{c5}ngstr\u{f6}m\u{a0}\u{2026} \u{2027} \u{2128}"
+  stdout = "2025-09-01 D1 1-1 {title}\nused 1 skipped 0 free 9\n"
+  expect_run(two_weeks + "# \u{c5} \u{2027}\nlesson 1 {title}\n", CommandResult { stdout })
+}
+
 test "a refused plan gets no warnings" with scenarios {
   expect_failure(two_weeks + "holiday 2024-09-01\nlesson 3 Intro\n", 2, "malformed line 5")
 }
