@@ -56,7 +56,10 @@ pub const odd_fields: List<Text> = [
   "\u{0}",
   "\u{b}",
   "\u{c}",
+  "\u{85}",
   "\u{a0}",
+  "\u{2028}",
+  "\u{2029}",
   "\u{feff}",
 ]
 

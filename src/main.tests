@@ -406,6 +406,18 @@ test "a whole or partial byte-order mark at any position gets the model's answer
   expect_agreement(List.filled_by(plan.size + 1, at => concat([plan[..at], mark, plan[at..]])))
 }
 
+test "a whole or partial pasted break at any position gets the model's answer" with scenarios {
+  whole = each("\u{b}", "\u{c}", "\u{85}", "\u{2028}", "\u{2029}").bytes
+  plan = valid_plan.bytes
+  for size in 1..=whole.size {
+    expect_agreement(List.filled_by(plan.size + 1, at => concat([
+      plan[..at],
+      whole[..size],
+      plan[at..],
+    ])))
+  }
+}
+
 fn drawn_inputs(seed: u32, count: Size) -> List<List<u8>> {
   var rng = random.new(seed)
   List.filled_by(count, _ => drawn_plans.draw_input(edit rng))

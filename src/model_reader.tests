@@ -84,6 +84,10 @@ data Reading {
 // Returns false if the line is malformed.
 fn Reading.add_line(edit self, line: [u8]) -> Bool {
   if not is_valid_utf8(line) or line.any(byte => byte == '\r') { return false }
+  for char in line.utf8_lossy().chars {
+    if Int(char) is 0x0b | 0x0c | 0x85 | 0x2028 | 0x2029 { return false }
+  }
+
   spans = find_fields(line)
   if spans.is_empty() or line[spans[0].first] == '#' { return true }
 

@@ -71,8 +71,8 @@ pub fn parse(input: [u8]) -> Plan {
       and every i in 0..number - 1 { not is_malformed(entries, i) }
   }
 
-  // A CR that looks like a line break, but isn't one, never gets to hide what follows it.
-  claim if has_lone_cr(input) { fails :malformed_line(_) }
+  // What looks like a line break, but isn't one, never gets to hide what follows it.
+  claim if has_lone_cr(input) or has_pasted_break(input) { fails :malformed_line(_) }
 
   claim (fails :missing_start) == (is_well_formed and not has_start)
   claim (fails :missing_end) == (is_well_formed and has_start and not has_end)
@@ -173,6 +173,13 @@ spec fn has_lone_cr(input: [u8]) -> Bool {
   any at in 0..input.size { input[at] == '\r' and input.get(at + 1) is not some('\n') }
 }
 
+// Whether there's a vertical tab, a form feed, U+0085, U+2028 or U+2029, as UTF-8 writes them.
+spec fn has_pasted_break(bytes: [u8]) -> Bool {
+  any at in 0..bytes.size {
+    bytes[at..] is [0x0b | 0x0c, ..] | [0xc2, 0x85, ..] | [0xe2, 0x80, 0xa8 | 0xa9, ..]
+  }
+}
+
 // Whether this line can't be read, or is a second start, end or rotation.
 spec fn is_malformed(entries: [Entry?], index: Int) -> Bool {
   entry = entries[index] else return true
@@ -229,11 +236,12 @@ spec fn numbered_rules(entries: [Entry?]) -> List<(Int, DateRule)> {
 // This and the other parsers below return none for malformed text.
 fn parse_line(line: [u8]) -> Entry? {
   // A line comes without its LF or CRLF, so any CR that's left in it is a lone one.
-  claim if line.has('\r') { result is none }
+  spec has_break = line.has('\r') or has_pasted_break(line)
+  claim if has_break { result is none }
 
-  // Only a blank line or a comment is passed over, and one that isn't UTF-8 or has a CR never is.
+  // Only a blank line or a comment is passed over, and never if it isn't UTF-8 or has a break.
   claim (result is some(:comment))
-    == (is_utf8(line) and not line.has('\r') and first_field(line) is [] | ['#', ..])
+    == (is_utf8(line) and not has_break and first_field(line) is [] | ['#', ..])
 
   // No line is taken for another kind, such as a holiday for a snow day.
   claim if result is some(entry) {

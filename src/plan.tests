@@ -46,7 +46,7 @@ test "each date keeps the last count that it's given, and may be outside the ter
 
 test "a title loses only the blanks at its ends, and its line ending" {
   expect title_in("lesson\t1 \t Cell \t walls # 2 \t\r\n") == "Cell \t walls # 2"
-  expect title_in("lesson 1 \u{a0}Été\u{c}\n") == "\u{a0}Été\u{c}"
+  expect title_in("lesson 1 \u{a0}Été\u{1c}\u{a0}\n") == "\u{a0}Été\u{1c}\u{a0}"
 }
 
 test "a lone CR is malformed wherever it is" {
@@ -56,6 +56,17 @@ test "a lone CR is malformed wherever it is" {
 
 test "a lone CR doesn't hide an earlier malformed line" {
   expect parse("nonsense\n# a\rb") fails :malformed_line(1)
+}
+
+test "a comment or a title may hold any character but six" {
+  before = each("# a", "lesson 1 A")
+  var refused = List<Int>()
+  for code in 0..=0x10ffff {
+    char = Char.of(u32(code)) else continue
+    if char != '\n' and parse_line("{before}{char}b") is none { refused.push(code) }
+  }
+
+  expect refused == [0x0b, 0x0c, 0x0d, 0x85, 0x2028, 0x2029]
 }
 
 test "a number may have any count of leading zeros" {
