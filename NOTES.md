@@ -13,7 +13,8 @@ None.
 5. Every lesson, ordinary or fixed, gets one line, in my order, with the title that I gave it.
 6. Used, skipped and free add up to the term's periods (P4).
 7. If my input is wrong, I'm told the first thing that's wrong, and get no part of a calendar.
-8. A plan with a CR that no LF follows never gets a calendar.
+8. A plan with a CR that no LF follows, a vertical tab, a form feed, U+0085, U+2028 or U+2029 never
+   gets a calendar.
 9. Putting a byte-order mark in front of a plan that doesn't begin with one changes nothing in its
    answer, not even the line number in a refusal.
 10. A fixed lesson is on its own date, or later only because that date is a snow day, or is unplaced.

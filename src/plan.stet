@@ -9,6 +9,7 @@ import ./term { DateRange }
 const first_year = 1900
 const last_year = 2199
 const blanks = ascii_set(" \t")
+const unicode_breaks: List<Text> = ["\u{85}", "\u{2028}", "\u{2029}"]
 const byte_order_mark = "\u{feff}"
 
 pub type Rotation = List<PeriodCount> where 1 <= it.size <= 30
@@ -103,6 +104,7 @@ pub fn parse(input: [u8]) -> Plan {
   }
 
   proof lone_cr_stays_in_a_line(without_mark(input))
+  proof pasted_break_stays_in_a_line(without_mark(input))
 
   var start: Date? = none, end: Date? = none, rotation: Rotation? = none
   var holidays = List<DateRange>(), snow = List<DateRange>(), items = List<Item>()
@@ -262,7 +264,7 @@ fn parse_line(line: [u8]) -> Entry? {
   claim never panics
   claim terminates
 
-  if line.has('\r') { return none }
+  if has_line_break(line) { return none }
 
   text = (try line.utf8()).trim_chars(blanks)
   if text.is_empty() or text.starts_with("#") { return :comment }
@@ -280,6 +282,21 @@ fn parse_line(line: [u8]) -> Entry? {
     "wait" => :item(:wait(try parse_date(rest)))
     else => none
   }
+}
+
+// Whether an editor may show this line as more than one.
+fn has_line_break(line: [u8]) -> Bool {
+  claim result == (line.has('\r') or has_pasted_break(line))
+
+  for at, byte in line {
+    match byte {
+      '\r' | 0x0b | 0x0c => return true
+      0xc2 | 0xe2 if unicode_breaks.any(text => line[at..].starts_with(text)) => return true
+      else => {}
+    }
+  }
+
+  false
 }
 
 // The bytes from the line's first that isn't a blank up to the next blank. A blank line has none.

@@ -1,4 +1,4 @@
-// Why looking for a CR in each line finds the lone ones, and no others.
+// Why looking in each line finds every lone CR and pasted break, and no other CR.
 part of plan
 
 proof fn lone_cr_stays_in_a_line(input: [u8]) {
@@ -6,4 +6,13 @@ proof fn lone_cr_stays_in_a_line(input: [u8]) {
 
   end = input.find_or_end('\n')
   if end < input.size { lone_cr_stays_in_a_line(input[end + 1..]) }
+}
+
+proof fn pasted_break_stays_in_a_line(input: [u8]) {
+  claim if has_pasted_break(input) {
+    any line in input.line_list() { has_pasted_break(line) }
+  }
+
+  end = input.find_or_end('\n')
+  if end < input.size { pasted_break_stays_in_a_line(input[end + 1..]) }
 }
