@@ -1,11 +1,11 @@
 // Applies the rules to a plan, and writes out the calendar.
-part proofs/calendar
+part proofs/calendar, proofs/ignored
 
 import time { Date }
 import ./fixed { Bookings, FixedRequest, Target }
 import ./placement { PeriodCount, Position, Request, Totals }
 import ./plan { DateRule, DatedLine, FixedLesson, Item, Lesson, Plan }
-import ./term
+import ./term { DateRange }
 import ./turns
 
 // A date that takes a turn of the rotation.
@@ -23,8 +23,9 @@ fn list_turns(plan: Plan) -> List<Turn> {
   claim every turn in result { turn.periods == 0 or is_school_open(plan, turn.date) }
   claim are_in_order(result)
 
-  // The turns that lessons are moved from are those that R6 calls snow days.
+  // The turns that lessons are moved from are those that R6 calls snow days. The others are open.
   claim every turn in result { turn.is_snow == is_snow_day(plan, turn.date) }
+  claim every turn in result { turn.is_snow or is_school_open(plan, turn.date) }
 
   weekdays = term.weekdays(plan.term, plan.holidays, plan.snow)
   marks = weekdays.map(weekday => weekday.mark)
@@ -122,6 +123,7 @@ fn list_requests(items: [Item], dates: [Turn]) -> Requests {
 
   claim result.ordinary.size == count_ordinary(items) and result.fixed.size == count_fixed(items)
   claim every i in 0..items.size { is_requested(items, dates, result, i) }
+  claim needs_of(result.ordinary) == ordinary_needs(items, dates)
   claim result.fixed == fixed_lessons(items).map(line => fixed_request(dates, line))
   claim every request in result.fixed {
     if request.target is :after(at) { at < dates.size }
@@ -131,6 +133,8 @@ fn list_requests(items: [Item], dates: [Turn]) -> Requests {
   for i, item in items {
     // The items so far have their requests, and `not_before` stands for all the waits among them.
     invariant every done in 0..i { is_requested(items, dates, requests, done) }
+    invariant not_before == held_until(items[..i], dates)
+    invariant needs_of(requests.ordinary) == ordinary_needs(items[..i], dates)
     invariant requests.fixed.size == count_fixed(items[..i])
     invariant every at, turn in dates { (at >= not_before) == is_past_waits(items, i, turn.date) }
 
@@ -317,6 +321,32 @@ spec fn deserves_warning(plan: Plan, rule: DateRule) -> Bool {
     :wait(date) => date < plan.term.first
     :periods(date) => not is_school_open(plan, date)
   }
+}
+
+// Nothing that's warned of has any effect. Two plans that differ only in such lines have the same
+// turns, and their lessons go in the same places, with the same totals.
+pub proof fn ignored_lines_change_nothing(plan: Plan, other: Plan) {
+  require other.term == plan.term and other.rotation == plan.rotation
+  require heeded_ranges(plan, other.holidays) == heeded_ranges(plan, plan.holidays)
+  require heeded_ranges(plan, other.snow) == heeded_ranges(plan, plan.snow)
+  require heeded_items(plan, other.items) == heeded_items(plan, plan.items)
+  require every date: Date {
+    deserves_warning(plan, :periods(date))
+      or other.own_counts.get(date) == plan.own_counts.get(date)
+  }
+
+  claim make_schedule(other) == make_schedule(plan)
+
+  same_turns(plan, other)
+  same_requests(plan, plan.items, other.items)
+}
+
+spec fn heeded_ranges(plan: Plan, ranges: [DateRange]) -> List<DateRange> {
+  ranges.filter(range => not deserves_warning(plan, :days_off(range)))
+}
+
+spec fn heeded_items(plan: Plan, items: [Item]) -> List<Item> {
+  items.filter(item => not (item is :wait(date) and deserves_warning(plan, :wait(date))))
 }
 
 // Returns a line for each lesson, then the warnings, and then a line for the totals.

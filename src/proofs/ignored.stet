@@ -1,0 +1,90 @@
+// Why the lines that get an `ignored` warning change neither the turns nor what the lessons need.
+part of calendar
+
+// How many of the first turns are before one of these waits.
+spec fn held_until(items: [Item], dates: [Turn]) -> Int {
+  last = items.last() else return 0
+  before = held_until(items[..items.size - 1], dates)
+  if last is :wait(date) { max(before, dates.count(turn => turn.date < date)) } else { before }
+}
+
+// Each ordinary lesson's length, and the first turn that it may have.
+spec fn ordinary_needs(items: [Item], dates: [Turn]) -> List<(Int, Int)> {
+  last = items.last() else return []
+  above = items[..items.size - 1]
+  ordinary_needs(above, dates)
+    + if last is :lesson(lesson) { [(Int(lesson.length), held_until(above, dates))] } else { [] }
+}
+
+spec fn needs_of(requests: [Request]) -> List<(Int, Int)> {
+  requests.map(request => (Int(request.length), Int(request.not_before)))
+}
+
+proof fn same_cover(plan: Plan, ranges: [DateRange], day: Int) {
+  require plan.term.first.day_number() <= day <= plan.term.last.day_number()
+  claim term.is_covered(heeded_ranges(plan, ranges), day) == term.is_covered(ranges, day)
+
+  prove every range in ranges {
+    if range.first.day_number() <= day <= range.last.day_number() {
+      not deserves_warning(plan, :days_off(range))
+    }
+  } by {
+    prove is_ignored(plan, list_turns(plan), :days_off(range))
+      == deserves_warning(plan, :days_off(range))
+  }
+}
+
+proof fn same_days_left(days: [Int], ranges: [DateRange], others: [DateRange]) {
+  require every day in days { term.is_covered(others, day) == term.is_covered(ranges, day) }
+  claim days.filter(day => not term.is_covered(others, day))
+    == days.filter(day => not term.is_covered(ranges, day))
+
+  if not days.is_empty() { same_days_left(days[..days.size - 1], ranges, others) }
+}
+
+proof fn same_turns(plan: Plan, other: Plan) {
+  require other.term == plan.term and other.rotation == plan.rotation
+  require heeded_ranges(plan, other.holidays) == heeded_ranges(plan, plan.holidays)
+  require heeded_ranges(plan, other.snow) == heeded_ranges(plan, plan.snow)
+  require every date: Date {
+    deserves_warning(plan, :periods(date))
+      or other.own_counts.get(date) == plan.own_counts.get(date)
+  }
+
+  claim list_turns(other) == list_turns(plan)
+
+  prove every day in plan.term.first.day_number()..=plan.term.last.day_number() {
+    term.is_covered(other.holidays, day) == term.is_covered(plan.holidays, day)
+      and term.is_covered(other.snow, day) == term.is_covered(plan.snow, day)
+  } by {
+    same_cover(plan, plan.holidays, day)
+    same_cover(plan, other.holidays, day)
+    same_cover(plan, plan.snow, day)
+    same_cover(plan, other.snow, day)
+  }
+
+  same_days_left(plan.term.days().filter(term.is_weekday), plan.holidays, other.holidays)
+  prove turn_days(other) == turn_days(plan)
+  prove every i, turn in list_turns(plan) { list_turns(other)[i].date == turn.date }
+  prove every i, turn in list_turns(plan) { list_turns(other)[i].is_snow == turn.is_snow }
+  prove every turn in list_turns(plan) { turn.is_snow or is_school_open(plan, turn.date) }
+}
+
+proof fn early_waits_hold_nothing(plan: Plan, items: [Item], dates: [Turn]) {
+  require every turn in dates { plan.term.first <= turn.date }
+  claim 0 <= held_until(items, dates) == held_until(heeded_items(plan, items), dates)
+  claim ordinary_needs(items, dates) == ordinary_needs(heeded_items(plan, items), dates)
+  claim fixed_lessons(items) == fixed_lessons(heeded_items(plan, items))
+
+  if not items.is_empty() {
+    early_waits_hold_nothing(plan, items[..items.size - 1], dates)
+  }
+}
+
+proof fn same_requests(plan: Plan, items: [Item], others: [Item]) {
+  require heeded_items(plan, others) == heeded_items(plan, items)
+  claim list_requests(others, list_turns(plan)) == list_requests(items, list_turns(plan))
+
+  early_waits_hold_nothing(plan, items, list_turns(plan))
+  early_waits_hold_nothing(plan, others, list_turns(plan))
+}
