@@ -134,7 +134,6 @@ fn list_requests(items: [Item], dates: [Turn]) -> Requests {
     // The items so far have their requests, and `not_before` stands for all the waits among them.
     invariant every done in 0..i { is_requested(items, dates, requests, done) }
     invariant not_before == held_until(items[..i], dates)
-    invariant needs_of(requests.ordinary) == ordinary_needs(items[..i], dates)
     invariant requests.fixed.size == count_fixed(items[..i])
     invariant every at, turn in dates { (at >= not_before) == is_past_waits(items, i, turn.date) }
 

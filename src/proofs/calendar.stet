@@ -34,9 +34,6 @@ proof fn open_date_takes_a_turn(plan: Plan, date: Date) {
 
   day = time.epoch_day(date)
   prove plan.term.days()[day - time.epoch_day(plan.term.first)] == day
-  prove term.is_weekday(day)
-  prove not term.is_covered(plan.holidays, day)
-  prove plan.term.days().filter(term.is_weekday).has(day)
   prove turn_days(plan).has(day)
 }
 

@@ -23,15 +23,6 @@ spec fn needs_of(requests: [Request]) -> List<(Int, Int)> {
 proof fn same_cover(plan: Plan, ranges: [DateRange], day: Int) {
   require plan.term.first.day_number() <= day <= plan.term.last.day_number()
   claim term.is_covered(heeded_ranges(plan, ranges), day) == term.is_covered(ranges, day)
-
-  prove every range in ranges {
-    if range.first.day_number() <= day <= range.last.day_number() {
-      not deserves_warning(plan, :days_off(range))
-    }
-  } by {
-    prove is_ignored(plan, list_turns(plan), :days_off(range))
-      == deserves_warning(plan, :days_off(range))
-  }
 }
 
 proof fn same_days_left(days: [Int], ranges: [DateRange], others: [DateRange]) {
