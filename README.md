@@ -70,11 +70,11 @@ END
 used 4 skipped 1 free 4
 ```
 
-An `ignored line N` warning names each line whose dates keep it from having any effect: a `holiday`
-or `snow` line with no date in the term, a `wait` before the term, or a `periods` line for a weekend,
-a holiday, a snow day or a date outside the term. That catches a mistyped year, as below. But a wrong
-date inside the term can't be told from a right one, so check those yourself. A range that's partly
-in the term gets no warning either, even if the year at one of its ends is wrong.
+Three kinds of line have no effect, and get an `ignored line N` warning: a `holiday` or `snow` line
+with no date in the term, a `wait` before the term, and a `periods` line for a weekend, a holiday, a
+snow day or a date outside the term. That catches a mistyped year, as below. But a wrong date inside
+the term can't be told from a right one, so check those yourself. A range that's partly in the term
+gets no warning either, even if the year at one of its ends is wrong.
 
 ```sh
 tmp/main <<'END'
@@ -138,7 +138,7 @@ for the lines as they were read.
   has, `skipped` the empty ones before the last placed ordinary lesson, and `free` the other empty
   ones. They add up to the term's periods.
 - **Ignored lines (R14, src/plan.stet and src/calendar.stet).** A line gets an `ignored` warning
-  exactly when it's one of those listed above, just once and with its own number. Two plans that
+  exactly when it's one of the three kinds above, just once and with its own number. Two plans that
   differ only in such lines put every lesson in the same place, and have the same totals.
 - **What's printed (src/calendar.stet).** Each lesson has one line, in order, with its title and
   either its date, rotation day and periods or `unplaced`. Then come exactly the `moved` and `behind`
