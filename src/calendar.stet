@@ -246,6 +246,7 @@ fn make_schedule(plan: Plan) -> Schedule {
   positions = placement.place(periods, bookings.reserved, requests.ordinary)
   totals = placement.totals(periods, bookings.reserved, requests.ordinary, positions)
   proof counts_rise(plan.items)
+  proof fixed_lessons_are_apart(periods, requests.fixed, bookings.positions)
   Schedule { dates, fixed: bookings, positions, totals }
 }
 
