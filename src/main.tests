@@ -357,6 +357,44 @@ test "a refused plan gets no warnings" with scenarios {
   expect_failure(two_weeks + "holiday 2024-09-01\nlesson 3 Intro\n", 2, "malformed line 5")
 }
 
+test "the rotation runs on into a new year, and titles may repeat or hold a #" with scenarios {
+  input = "start 2026-12-30\nend 2027-01-06\nrotation 1 1 2\nholiday 2026-12-31 2027-01-01\n"
+    + "snow 2027-01-04\nlesson 1 Review\nlesson 2 Lab #3\nlesson 1 Review\n"
+  stdout = "2026-12-30 D1 1-1 Review\n2027-01-05 D3 1-2 Lab #3\n2027-01-06 D1 1-1 Review\n"
+    + "used 4 skipped 0 free 0\n"
+  expect_run(input, CommandResult { stdout })
+}
+
+test "a fixed lesson with snow on the last date is unplaced, with no warning" with scenarios {
+  input = "start 2025-09-01\nend 2025-09-05\nrotation 1\nsnow 2025-09-05\nlesson 2 Lab\n"
+    + "fixed 2025-09-05 1 Exam\n"
+  stdout = "unplaced Lab\nunplaced Exam\nused 0 skipped 0 free 4\n"
+  expect_run(input, CommandResult { stdout })
+}
+
+test "in a term that's just a weekend, only a count gets a warning" with scenarios {
+  input = "start 2025-09-06\nend 2025-09-07\nrotation 2\nholiday 2025-09-06\n"
+    + "periods 2025-09-07 2\nwait 2025-09-06\nlesson 1 Intro\nfixed 2025-09-07 1 Trip\n"
+  stdout = "unplaced Intro\nunplaced Trip\nignored line 5\nused 0 skipped 0 free 0\n"
+  expect_run(input, CommandResult { stdout })
+}
+
+test "a moved lesson passes a weekend and a holiday, and 2100 has no leap day" with scenarios {
+  input = "start 2100-02-26\nend 2100-03-02\nrotation 1 2\nsnow 2100-02-26\nholiday 2100-03-01\n"
+    + "fixed 2100-02-26 1 Test\nwait 2100-03-01\nlesson 1 Intro\n"
+  stdout = "2100-03-02 D2 1-1 Test\n2100-03-02 D2 2-2 Intro\nmoved 2100-02-26 Test\n"
+    + "used 2 skipped 0 free 0\n"
+  expect_run(input, CommandResult { stdout })
+}
+
+test "a second start beats a missing rotation and an end before the start" with scenarios {
+  expect_failure("start 2025-09-05\nend 2025-09-01\n\nstart 2025-09-05\n", 2, "malformed line 4")
+}
+
+test "a missing end beats a missing rotation" with scenarios {
+  expect_failure("start 2025-09-01\nlesson 1 Intro\n", 3, "missing end")
+}
+
 // Each input has to get the model's exit code, calendar and message.
 fn expect_agreement(inputs: [List<u8>]) {
   scenarios.run(main, autostart: false, () => {
