@@ -119,7 +119,7 @@ for the lines as they were read.
 - **Weekdays (src/term.stet).** The calendar has each Monday to Friday of the term, once and in
   order, and no other date. A weekday is a holiday exactly when a `holiday` line covers it. Otherwise
   it's a snow day exactly when a `snow` line covers it.
-- **The rotation (P1, src/turns.stet and src/calendar.stet).** A holiday gets no rotation day. Every
+- **The rotation (P1, src/rotation.stet and src/timetable.stet).** A holiday gets no rotation day. Every
   other weekday gets the next one, wrapping to 1 after the last. A snow day has no periods.
 - **Period counts (src/plan.stet and src/calendar.stet).** A weekday that isn't a holiday or a snow
   day has the count from the last `periods` line that names it, or its rotation day's count if none

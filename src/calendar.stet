@@ -6,93 +6,9 @@ import ./fixed { Bookings, FixedRequest, Target }
 import ./placement { PeriodCount, Position, Request, Totals }
 import ./plan { DateRule, DatedLine, FixedLesson, Item, Lesson, Plan }
 import ./term { DateRange }
-import ./turns
-
-// A date that takes a turn of the rotation.
-data Turn { date: Date, rotation_day: Int, periods: PeriodCount, is_snow: Bool }
-
-fn list_turns(plan: Plan) -> List<Turn> {
-  // R2: exactly the right dates take a turn, in order.
-  claim result.map(turn => time.epoch_day(turn.date)) == turn_days(plan)
-
-  // R3, R4 and R12: the turns go round the rotation. Unless it snows, each has its date's own count
-  // of periods, or else its rotation day's.
-  claim follows_rotation(plan, result)
-
-  // A date has periods only if the school is open, and no date comes round twice.
-  claim every turn in result { turn.periods == 0 or is_school_open(plan, turn.date) }
-  claim are_in_order(result)
-
-  // The turns that lessons are moved from are those that R6 calls snow days. The others are open.
-  claim every turn in result { turn.is_snow == is_snow_day(plan, turn.date) }
-  claim every turn in result { turn.is_snow or is_school_open(plan, turn.date) }
-
-  weekdays = term.weekdays(plan.term, plan.holidays, plan.snow)
-  marks = weekdays.map(weekday => weekday.mark)
-  days = turns.rotation_days(marks, plan.rotation.size)
-  var found = List<Turn>()
-  for i, weekday in weekdays {
-    // A turn's index is the count of earlier non-holidays, which P1 takes its day from.
-    invariant found.size == marks[..i].count(mark => mark is not :holiday)
-
-    rotation_day = days[i] else continue
-    is_snow = weekday.mark is :snow
-    count = plan.own_counts.get(weekday.date) else plan.rotation[rotation_day - 1]
-    periods = if is_snow { 0 } else { count }
-    found.push(Turn { date: weekday.date, rotation_day, periods, is_snow })
-  }
-
-  proof turn_days_rise(plan)
-  found
-}
-
-// A `periods` line changes no date's rotation day, and no other date's periods.
-pub proof fn count_changes_only_its_date(plan: Plan, other: Plan, named: Date) {
-  require other == Plan { ..plan, own_counts: other.own_counts }
-  require every date: Date {
-    date == named or other.own_counts.get(date) == plan.own_counts.get(date)
-  }
-
-  claim list_turns(other).size == list_turns(plan).size
-  claim every i, turn in list_turns(plan) {
-    changed = list_turns(other)[i]
-    changed.date == turn.date
-      and changed.rotation_day == turn.rotation_day
-      and changed.is_snow == turn.is_snow
-      and (turn.date == named or changed.periods == turn.periods)
-  }
-}
-
-spec fn are_in_order(dates: [Turn]) -> Bool {
-  every later in 0..dates.size {
-    every earlier in 0..later { dates[earlier].date < dates[later].date }
-  }
-}
-
-spec fn turn_days(plan: Plan) -> List<Int> {
-  plan.term.days().filter(term.is_weekday).filter(day => not term.is_covered(plan.holidays, day))
-}
-
-spec fn follows_rotation(plan: Plan, dates: [Turn]) -> Bool {
-  every i, turn in dates {
-    turn.rotation_day == 1 + i % plan.rotation.size
-      and turn.is_snow == term.is_covered(plan.snow, time.epoch_day(turn.date))
-      and turn.periods == if turn.is_snow { 0 } else { count_given(plan, turn) }
-  }
-}
-
-spec fn count_given(plan: Plan, turn: Turn) -> Int {
-  plan.own_counts.get(turn.date) else plan.rotation[turn.rotation_day - 1]
-}
-
-// Returns the index of the first turn on or after the date, or the count of turns if there's none.
-fn first_turn_from(dates: [Turn], date: Date) -> Size {
-  claim result <= dates.size
-  claim if are_in_order(dates) {
-    every at, turn in dates { (at >= result) == (turn.date >= date) }
-  }
-
-  dates.partition_point(turn => turn.date < date)
+import ./timetable {
+  Turn, are_in_order, count_given, first_turn_from, is_school_open, is_snow_day, list_turns,
+  turn_days,
 }
 
 fn target_for(dates: [Turn], date: Date) -> Target {
@@ -265,20 +181,6 @@ spec fn fixed_lessons(items: [Item]) -> List<FixedLesson> {
   } else {
     none
   })
-}
-
-spec fn is_school_open(plan: Plan, date: Date) -> Bool {
-  plan.term.first <= date <= plan.term.last
-    and time.weekday_of(date) <= 5
-    and (every range in plan.holidays { date < range.first or range.last < date })
-    and (every range in plan.snow { date < range.first or range.last < date })
-}
-
-spec fn is_snow_day(plan: Plan, date: Date) -> Bool {
-  plan.term.first <= date <= plan.term.last
-    and time.weekday_of(date) <= 5
-    and (every range in plan.holidays { date < range.first or range.last < date })
-    and (any range in plan.snow { range.first <= date <= range.last })
 }
 
 spec fn length_of(item: Item) -> Int {

@@ -1,6 +1,6 @@
 // The term's weekdays, and which of them are holidays or snow days.
 import time { Date }
-import ./turns { Mark }
+import ./rotation { Mark }
 
 // Both ends are included.
 pub data DateRange { first: Date, last: Date } where first.day_number() <= last.day_number()

@@ -1,32 +1,5 @@
-// Why the turns' dates are in order, and how a plan's items match the lists of each kind of lesson.
+// How a plan's items match the lists of each kind of lesson.
 part of calendar
-
-spec fn is_rising(days: [Int]) -> Bool {
-  every later in 0..days.size {
-    every earlier in 0..later { days[earlier] < days[later] }
-  }
-}
-
-proof fn filter_keeps_order(days: [Int], keep: fn(Int) -> Bool) {
-  require is_rising(days)
-  claim is_rising(days.filter(keep))
-
-  if days.last() is some(last) {
-    earlier = days[..days.size - 1]
-    filter_keeps_order(earlier, keep)
-  }
-}
-
-proof fn turn_days_rise(plan: Plan) {
-  claim is_rising(turn_days(plan))
-
-  // The term's days are in order, and stay so without the weekends, and then without the holidays.
-  filter_keeps_order(plan.term.days(), term.is_weekday)
-  filter_keeps_order(
-    plan.term.days().filter(term.is_weekday),
-    day => not term.is_covered(plan.holidays, day),
-  )
-}
 
 proof fn open_date_takes_a_turn(plan: Plan, date: Date) {
   require is_school_open(plan, date)
