@@ -2,203 +2,14 @@
 part proofs/calendar, proofs/ignored
 
 import time { Date }
-import ./fixed { Bookings, FixedRequest, Target }
-import ./placement { PeriodCount, Position, Request, Totals }
+import ./placement { Position, Totals }
 import ./plan { DateRule, DatedLine, FixedLesson, Item, Lesson, Plan }
+import ./requests {
+  count_fixed, count_ordinary, fixed_lessons, held_until, list_requests, ordinary_needs, target_for,
+}
+import ./schedule { Schedule, make_schedule, position_of }
 import ./term { DateRange }
-import ./timetable {
-  Turn, are_in_order, count_given, first_turn_from, is_school_open, is_snow_day, list_turns,
-  turn_days,
-}
-
-fn target_for(dates: [Turn], date: Date) -> Target {
-  claim if are_in_order(dates) { is_target_for(dates, date, result) }
-
-  at = first_turn_from(dates, date)
-  if at == dates.size or dates[at].date != date { return :nowhere }
-  if dates[at].is_snow { :after(at) } else { :on(at) }
-}
-
-fn fixed_request(dates: [Turn], line: FixedLesson) -> FixedRequest {
-  FixedRequest { length: line.lesson.length, target: target_for(dates, line.date) }
-}
-
-spec fn is_target_for(dates: [Turn], date: Date, target: Target) -> Bool {
-  match target {
-    :on(at) => at < dates.size and dates[at].date == date and not dates[at].is_snow
-    :after(at) => at < dates.size and dates[at].date == date and dates[at].is_snow
-    :nowhere => every turn in dates { turn.date != date }
-  }
-}
-
-// What each lesson needs. Each kind is listed in input order.
-data Requests { ordinary: List<Request>, fixed: List<FixedRequest> }
-
-fn list_requests(items: [Item], dates: [Turn]) -> Requests {
-  proved require are_in_order(dates)
-
-  claim result.ordinary.size == count_ordinary(items) and result.fixed.size == count_fixed(items)
-  claim every i in 0..items.size { is_requested(items, dates, result, i) }
-  claim needs_of(result.ordinary) == ordinary_needs(items, dates)
-  claim result.fixed == fixed_lessons(items).map(line => fixed_request(dates, line))
-  claim every request in result.fixed {
-    if request.target is :after(at) { at < dates.size }
-  }
-
-  var requests = Requests { ordinary: [], fixed: [] }, not_before: Size = 0
-  for i, item in items {
-    // The items so far have their requests, and `not_before` stands for all the waits among them.
-    invariant every done in 0..i { is_requested(items, dates, requests, done) }
-    invariant not_before == held_until(items[..i], dates)
-    invariant requests.fixed.size == count_fixed(items[..i])
-    invariant every at, turn in dates { (at >= not_before) == is_past_waits(items, i, turn.date) }
-
-    match item {
-      :lesson(lesson) => requests.ordinary.push(Request { length: lesson.length, not_before })
-      :fixed(line) => requests.fixed.push(fixed_request(dates, line))
-      :wait(date) => not_before = max(not_before, first_turn_from(dates, date))
-    }
-  }
-
-  requests
-}
-
-// Whether item i has its request, with its length and just the dates that it may have.
-spec fn is_requested(items: [Item], dates: [Turn], requests: Requests, i: Int) -> Bool {
-  match items[i] {
-    :lesson(lesson) => requests.ordinary.get(count_ordinary(items[..i])) is some(request)
-      and request.length == lesson.length
-      and every at, turn in dates {
-        (at >= request.not_before) == is_past_waits(items, i, turn.date)
-      }
-    :fixed(FixedLesson { date, lesson }) => requests.fixed.get(count_fixed(items[..i]))
-        is some(request)
-      and request.length == lesson.length
-      and is_target_for(dates, date, request.target)
-    :wait(_) => true
-  }
-}
-
-// Whether the date is on or after that of every wait above item i.
-spec fn is_past_waits(items: [Item], i: Int, date: Date) -> Bool {
-  every above in 0..i {
-    if items.get(above) is some(:wait(wait)) { wait <= date }
-  }
-}
-
-// A position's date is an index into `dates`. `positions` are the ordinary lessons', and those
-// past the last position are unplaced.
-data Schedule { dates: List<Turn>, fixed: Bookings, positions: List<Position>, totals: Totals }
-
-fn make_schedule(plan: Plan) -> Schedule {
-  // The plan's lessons are placed in the plan's turns, so P2, P3 and R8 hold of the whole calendar.
-  spec available = list_turns(plan).map(turn => turn.periods)
-  spec wanted = list_requests(plan.items, list_turns(plan))
-  claim result.dates == list_turns(plan)
-  claim result.fixed == fixed.place(available, wanted.fixed)
-  claim result.positions == placement.place(available, result.fixed.reserved, wanted.ordinary)
-  claim result.totals
-    == placement.totals(available, result.fixed.reserved, wanted.ordinary, result.positions)
-
-  // No lesson is on a weekend, a holiday, a snow day or a date outside the term, or in a period
-  // past its date's own count or, if it has none, its rotation day's.
-  claim result.fixed.positions.size == count_fixed(plan.items)
-  claim every i, item in plan.items {
-    if position_of(plan, result, i) is some(position) {
-      result.dates.get(position.date) is some(turn)
-        and is_school_open(plan, turn.date)
-        and 1 <= position.first_period
-        and position.first_period + length_of(item) - 1 <= count_given(plan, turn)
-    }
-  }
-
-  // No lesson runs past the count that was given for its date.
-  claim every i, item in plan.items {
-    if position_of(plan, result, i) is some(position)
-        and date_of(plan, result, i) is some(date)
-        and plan.own_counts.get(date) is some(count) {
-      position.first_period + length_of(item) - 1 <= count
-    }
-  }
-
-  // No period is booked twice, by lessons of either kind.
-  claim every later in 0..plan.items.size {
-    every earlier in 0..later { not do_clash(plan, result, earlier, later) }
-  }
-
-  // A fixed lesson is on its own date, or later only because that's a snow day, or is unplaced.
-  claim every i, item in plan.items {
-    if item is :fixed(FixedLesson { date, .. }) and date_of(plan, result, i) is some(placed) {
-      placed == date or (placed > date and is_snow_day(plan, date))
-    }
-  }
-
-  // No ordinary lesson is dated before a wait that's listed above it.
-  claim every i, item in plan.items {
-    if item is :lesson(_) and date_of(plan, result, i) is some(placed) {
-      is_past_waits(plan.items, i, placed)
-    }
-  }
-
-  // By the calendar, each ordinary lesson is over before any later one begins.
-  claim placement.is_in_order(result.positions)
-  claim every later in 0..result.positions.size {
-    every earlier in 0..later {
-      first = result.positions[earlier]
-      second = result.positions[later]
-      result.dates[first.date].date < result.dates[second.date].date
-        or (first.date == second.date
-          and first.first_period + wanted.ordinary[earlier].length <= second.first_period)
-    }
-  }
-
-  claim never panics
-  claim terminates
-
-  dates = list_turns(plan)
-  periods = dates.map(turn => turn.periods)
-  requests = list_requests(plan.items, dates)
-  bookings = fixed.place(periods, requests.fixed)
-  positions = placement.place(periods, bookings.reserved, requests.ordinary)
-  totals = placement.totals(periods, bookings.reserved, requests.ordinary, positions)
-  proof counts_rise(plan.items)
-  proof fixed_lessons_are_apart(periods, requests.fixed, bookings.positions)
-  Schedule { dates, fixed: bookings, positions, totals }
-}
-
-// No ordinary lesson or wait ever changes where a fixed lesson goes.
-pub proof fn only_fixed_lines_matter(plan: Plan, other: Plan) {
-  require other == Plan { ..plan, items: other.items }
-  require fixed_lessons(other.items) == fixed_lessons(plan.items)
-
-  claim make_schedule(other).dates == make_schedule(plan).dates
-  claim make_schedule(other).fixed == make_schedule(plan).fixed
-}
-
-spec fn fixed_lessons(items: [Item]) -> List<FixedLesson> {
-  items.filter_map(item => if item is :fixed(FixedLesson { date, lesson }) {
-    some(FixedLesson { date, lesson })
-  } else {
-    none
-  })
-}
-
-spec fn length_of(item: Item) -> Int {
-  if item is :lesson(lesson) | :fixed(FixedLesson { lesson, .. }) { lesson.length } else { 0 }
-}
-
-spec fn date_of(plan: Plan, schedule: Schedule, i: Int) -> Date? {
-  (try schedule.dates.get((try position_of(plan, schedule, i)).date)).date
-}
-
-// Whether the plan's items i and j share a period.
-spec fn do_clash(plan: Plan, schedule: Schedule, i: Int, j: Int) -> Bool {
-  position_of(plan, schedule, i) is some(one)
-    and position_of(plan, schedule, j) is some(other)
-    and date_of(plan, schedule, i) == date_of(plan, schedule, j)
-    and one.first_period < other.first_period + length_of(plan.items[j])
-    and other.first_period < one.first_period + length_of(plan.items[i])
-}
+import ./timetable { Turn, is_school_open, list_turns, turn_days }
 
 fn is_ignored(plan: Plan, dates: [Turn], rule: DateRule) -> Bool {
   proved require dates == list_turns(plan)
@@ -321,18 +132,6 @@ fn add_ignored_lines(edit output: Text, plan: Plan, dates: [Turn]) {
 
   for line in plan.dated_lines {
     if is_ignored(plan, dates, line.rule) { output.add("ignored line {line.number}\n") }
-  }
-}
-
-spec fn count_ordinary(items: [Item]) -> Int { items.count(item => item is :lesson(_)) }
-spec fn count_fixed(items: [Item]) -> Int { items.count(item => item is :fixed(_)) }
-
-// Where the plan's item i is. It's none for an unplaced lesson, and for a wait.
-spec fn position_of(plan: Plan, schedule: Schedule, i: Int) -> Position? {
-  match plan.items[i] {
-    :lesson(_) => schedule.positions.get(count_ordinary(plan.items[..i]))
-    :fixed(_) => try schedule.fixed.positions.get(count_fixed(plan.items[..i]))
-    :wait(_) => none
   }
 }
 

@@ -19,7 +19,7 @@ fn expect_agreement(case: Case, dates: [ModelDate]) {
 type Offset = Int where 0 <= it <= 30
 type ExtraDays = Int where 0 <= it <= 6
 type AnyYear = Int where 1900 <= it <= 2199
-type DayCounts = List<PeriodCount> where 1 <= it.size <= 30
+type DayCounts = List<placement.PeriodCount> where 1 <= it.size <= 30
 
 test "a short term matches the model" (
   year: AnyYear,

@@ -1,25 +1,6 @@
 // Why the lines that get an `ignored` warning change neither the turns nor what the lessons need.
 part of calendar
 
-// How many of the first turns are before one of these waits.
-spec fn held_until(items: [Item], dates: [Turn]) -> Int {
-  last = items.last() else return 0
-  before = held_until(items[..items.size - 1], dates)
-  if last is :wait(date) { max(before, dates.count(turn => turn.date < date)) } else { before }
-}
-
-// Each ordinary lesson's length, and the first turn that it may have.
-spec fn ordinary_needs(items: [Item], dates: [Turn]) -> List<(Int, Int)> {
-  last = items.last() else return []
-  above = items[..items.size - 1]
-  ordinary_needs(above, dates)
-    + if last is :lesson(lesson) { [(Int(lesson.length), held_until(above, dates))] } else { [] }
-}
-
-spec fn needs_of(requests: [Request]) -> List<(Int, Int)> {
-  requests.map(request => (Int(request.length), Int(request.not_before)))
-}
-
 proof fn same_cover(plan: Plan, ranges: [DateRange], day: Int) {
   require plan.term.first.day_number() <= day <= plan.term.last.day_number()
   claim term.is_covered(heeded_ranges(plan, ranges), day) == term.is_covered(ranges, day)

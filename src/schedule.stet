@@ -1,0 +1,124 @@
+// Gives each of a plan's lessons its periods: the fixed lessons first, and then the ordinary ones.
+part proofs/schedule
+
+import time { Date }
+import ./fixed { Bookings, FixedRequest }
+import ./placement { PeriodCount, Position, Totals }
+import ./plan { FixedLesson, Item, Plan }
+import ./requests { count_fixed, count_ordinary, fixed_lessons, is_past_waits, list_requests }
+import ./timetable { Turn, count_given, is_school_open, is_snow_day, list_turns }
+
+// A position's date is an index into `dates`. `positions` are the ordinary lessons', and those
+// past the last position are unplaced.
+pub data Schedule { dates: List<Turn>, fixed: Bookings, positions: List<Position>, totals: Totals }
+
+pub fn make_schedule(plan: Plan) -> Schedule {
+  // The plan's lessons are placed in the plan's turns, so P2, P3 and R8 hold of the whole calendar.
+  spec available = list_turns(plan).map(turn => turn.periods)
+  spec wanted = list_requests(plan.items, list_turns(plan))
+  claim result.dates == list_turns(plan)
+  claim result.fixed == fixed.place(available, wanted.fixed)
+  claim result.positions == placement.place(available, result.fixed.reserved, wanted.ordinary)
+  claim result.totals
+    == placement.totals(available, result.fixed.reserved, wanted.ordinary, result.positions)
+
+  // No lesson is on a weekend, a holiday, a snow day or a date outside the term, or in a period
+  // past its date's own count or, if it has none, its rotation day's.
+  claim result.fixed.positions.size == count_fixed(plan.items)
+  claim every i, item in plan.items {
+    if position_of(plan, result, i) is some(position) {
+      result.dates.get(position.date) is some(turn)
+        and is_school_open(plan, turn.date)
+        and 1 <= position.first_period
+        and position.first_period + length_of(item) - 1 <= count_given(plan, turn)
+    }
+  }
+
+  // No lesson runs past the count that was given for its date.
+  claim every i, item in plan.items {
+    if position_of(plan, result, i) is some(position)
+        and date_of(plan, result, i) is some(date)
+        and plan.own_counts.get(date) is some(count) {
+      position.first_period + length_of(item) - 1 <= count
+    }
+  }
+
+  // No period is booked twice, by lessons of either kind.
+  claim every later in 0..plan.items.size {
+    every earlier in 0..later { not do_clash(plan, result, earlier, later) }
+  }
+
+  // A fixed lesson is on its own date, or later only because that's a snow day, or is unplaced.
+  claim every i, item in plan.items {
+    if item is :fixed(FixedLesson { date, .. }) and date_of(plan, result, i) is some(placed) {
+      placed == date or (placed > date and is_snow_day(plan, date))
+    }
+  }
+
+  // No ordinary lesson is dated before a wait that's listed above it.
+  claim every i, item in plan.items {
+    if item is :lesson(_) and date_of(plan, result, i) is some(placed) {
+      is_past_waits(plan.items, i, placed)
+    }
+  }
+
+  // By the calendar, each ordinary lesson is over before any later one begins.
+  claim placement.is_in_order(result.positions)
+  claim every later in 0..result.positions.size {
+    every earlier in 0..later {
+      first = result.positions[earlier]
+      second = result.positions[later]
+      result.dates[first.date].date < result.dates[second.date].date
+        or (first.date == second.date
+          and first.first_period + wanted.ordinary[earlier].length <= second.first_period)
+    }
+  }
+
+  claim never panics
+  claim terminates
+
+  dates = list_turns(plan)
+  periods = dates.map(turn => turn.periods)
+  requests = list_requests(plan.items, dates)
+  bookings = fixed.place(periods, requests.fixed)
+  positions = placement.place(periods, bookings.reserved, requests.ordinary)
+  totals = placement.totals(periods, bookings.reserved, requests.ordinary, positions)
+  proof counts_rise(plan.items)
+  proof fixed_lessons_are_apart(periods, requests.fixed, bookings.positions)
+  Schedule { dates, fixed: bookings, positions, totals }
+}
+
+// Where the plan's item i is. It's none for an unplaced lesson, and for a wait.
+pub spec fn position_of(plan: Plan, schedule: Schedule, i: Int) -> Position? {
+  match plan.items[i] {
+    :lesson(_) => schedule.positions.get(count_ordinary(plan.items[..i]))
+    :fixed(_) => try schedule.fixed.positions.get(count_fixed(plan.items[..i]))
+    :wait(_) => none
+  }
+}
+
+spec fn date_of(plan: Plan, schedule: Schedule, i: Int) -> Date? {
+  (try schedule.dates.get((try position_of(plan, schedule, i)).date)).date
+}
+
+spec fn length_of(item: Item) -> Int {
+  if item is :lesson(lesson) | :fixed(FixedLesson { lesson, .. }) { lesson.length } else { 0 }
+}
+
+// Whether the plan's items i and j share a period.
+spec fn do_clash(plan: Plan, schedule: Schedule, i: Int, j: Int) -> Bool {
+  position_of(plan, schedule, i) is some(one)
+    and position_of(plan, schedule, j) is some(other)
+    and date_of(plan, schedule, i) == date_of(plan, schedule, j)
+    and one.first_period < other.first_period + length_of(plan.items[j])
+    and other.first_period < one.first_period + length_of(plan.items[i])
+}
+
+// No ordinary lesson or wait ever changes where a fixed lesson goes.
+pub proof fn only_fixed_lines_matter(plan: Plan, other: Plan) {
+  require other == Plan { ..plan, items: other.items }
+  require fixed_lessons(other.items) == fixed_lessons(plan.items)
+
+  claim make_schedule(other).dates == make_schedule(plan).dates
+  claim make_schedule(other).fixed == make_schedule(plan).fixed
+}
