@@ -1,5 +1,15 @@
-// Why the lines that get an `ignored` warning change neither the turns nor what the lessons need.
-part of calendar
+// Why just the right lines get an `ignored` warning, and why those change neither the turns nor
+// what the lessons need.
+part of ignored
+
+proof fn open_date_takes_a_turn(plan: Plan, date: Date) {
+  require is_school_open(plan, date)
+  claim any turn in list_turns(plan) { turn.date == date }
+
+  day = time.epoch_day(date)
+  prove plan.term.days()[day - time.epoch_day(plan.term.first)] == day
+  prove turn_days(plan).has(day)
+}
 
 proof fn same_cover(plan: Plan, ranges: [DateRange], day: Int) {
   require plan.term.first.day_number() <= day <= plan.term.last.day_number()
