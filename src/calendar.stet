@@ -1,7 +1,7 @@
 // Writes out a plan's schedule as the calendar that's printed.
 part proofs/calendar
 
-import time
+import time { Date }
 import ./ignored { deserves_warning, is_ignored }
 import ./placement { Position, Totals }
 import ./plan { DatedLine, FixedLesson, Lesson, Plan }
@@ -39,13 +39,9 @@ pub fn report(plan: Plan) -> Text {
         placed = schedule.fixed.positions[fixed_above]
         add_lesson_line(edit output, schedule.dates, lesson, placed)
         if placed is some(position) {
-          if schedule.dates[position.date].date != date {
-            warnings.add("moved {date} {lesson.title}\n")
-          }
-
-          behind = placement.count_behind(schedule.positions, ordinary_above, position)
           proof behind_counts_ordinary(plan, schedule, i, position)
-          if behind > 0 { warnings.add("behind {behind} {lesson.title}\n") }
+          add_moved_line(edit warnings, lesson, date, schedule.dates[position.date].date)
+          add_behind_line(edit warnings, lesson, schedule.positions, ordinary_above, position)
         }
 
         fixed_above += 1
@@ -56,8 +52,7 @@ pub fn report(plan: Plan) -> Text {
 
   output.add(warnings)
   add_ignored_lines(edit output, plan, schedule.dates)
-  totals = schedule.totals
-  output.add("used {totals.used} skipped {totals.skipped} free {totals.free}\n")
+  add_totals_line(edit output, schedule.totals)
   output
 }
 
@@ -71,6 +66,24 @@ fn add_lesson_line(edit output: Text, dates: [Turn], lesson: Lesson, placed: Pos
   }
 }
 
+fn add_moved_line(edit output: Text, lesson: Lesson, asked_for: Date, placed_on: Date) {
+  if placed_on != asked_for { output.add("moved {asked_for} {lesson.title}\n") }
+}
+
+// `lesson` is a fixed one that's at `position`, and is listed below `ordinary_above` ordinary ones.
+fn add_behind_line(
+  edit output: Text,
+  lesson: Lesson,
+  ordinary_positions: [Position],
+  ordinary_above: Size,
+  position: Position,
+) {
+  proved require placement.is_in_order(ordinary_positions)
+
+  behind = placement.count_behind(ordinary_positions, ordinary_above, position)
+  if behind > 0 { output.add("behind {behind} {lesson.title}\n") }
+}
+
 fn add_ignored_lines(edit output: Text, plan: Plan, dates: [Turn]) {
   proved require dates == list_turns(plan)
 
@@ -81,6 +94,12 @@ fn add_ignored_lines(edit output: Text, plan: Plan, dates: [Turn]) {
     if is_ignored(plan, dates, line.rule) { output.add("ignored line {line.number}\n") }
   }
 }
+
+fn add_totals_line(edit output: Text, totals: Totals) {
+  output.add("used {totals.used} skipped {totals.skipped} free {totals.free}\n")
+}
+
+// The rest of this file says what each line has to be, for the claim on `report`.
 
 spec fn lesson_line(plan: Plan, schedule: Schedule, i: Int) -> [u8] {
   :lesson(lesson) | :fixed(FixedLesson { lesson, .. }) = plan.items[i] else return []
