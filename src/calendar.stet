@@ -32,16 +32,27 @@ pub fn report(plan: Plan) -> Text {
 
     match item {
       :lesson(lesson) => {
-        add_lesson_line(edit output, schedule.dates, lesson, schedule.positions.get(ordinary_above))
+        add_lesson_line(
+          edit output,
+          schedule.turns,
+          lesson,
+          schedule.ordinary_positions.get(ordinary_above),
+        )
         ordinary_above += 1
       }
       :fixed(FixedLesson { date, lesson }) => {
         placed = schedule.fixed.positions[fixed_above]
-        add_lesson_line(edit output, schedule.dates, lesson, placed)
+        add_lesson_line(edit output, schedule.turns, lesson, placed)
         if placed is some(position) {
           proof behind_counts_ordinary(plan, schedule, i, position)
-          add_moved_line(edit warnings, lesson, date, schedule.dates[position.date].date)
-          add_behind_line(edit warnings, lesson, schedule.positions, ordinary_above, position)
+          add_moved_line(edit warnings, lesson, date, schedule.turns[position.date].date)
+          add_behind_line(
+            edit warnings,
+            lesson,
+            schedule.ordinary_positions,
+            ordinary_above,
+            position,
+          )
         }
 
         fixed_above += 1
@@ -51,14 +62,14 @@ pub fn report(plan: Plan) -> Text {
   }
 
   output.add(warnings)
-  add_ignored_lines(edit output, plan, schedule.dates)
+  add_ignored_lines(edit output, plan, schedule.turns)
   add_totals_line(edit output, schedule.totals)
   output
 }
 
-fn add_lesson_line(edit output: Text, dates: [Turn], lesson: Lesson, placed: Position?) {
+fn add_lesson_line(edit output: Text, turns: [Turn], lesson: Lesson, placed: Position?) {
   if placed is some(position) {
-    turn = dates[position.date]
+    turn = turns[position.date]
     span = "{position.first_period}-{position.last_period(lesson.length)}"
     output.add("{turn.date} D{turn.rotation_day} {span} {lesson.title}\n")
   } else {
@@ -84,14 +95,14 @@ fn add_behind_line(
   if behind > 0 { output.add("behind {behind} {lesson.title}\n") }
 }
 
-fn add_ignored_lines(edit output: Text, plan: Plan, dates: [Turn]) {
-  proved require dates == list_turns(plan)
+fn add_ignored_lines(edit output: Text, plan: Plan, turns: [Turn]) {
+  proved require turns == list_turns(plan)
 
   claim output.bytes
     == (old output).bytes + plan.dated_lines.flat_map(line => ignored_line(plan, line))
 
   for line in plan.dated_lines {
-    if is_ignored(plan, dates, line.rule) { output.add("ignored line {line.number}\n") }
+    if is_ignored(plan, turns, line.rule) { output.add("ignored line {line.number}\n") }
   }
 }
 
@@ -107,7 +118,7 @@ spec fn lesson_line(plan: Plan, schedule: Schedule, i: Int) -> [u8] {
     position_of(plan, schedule, i) else return "unplaced ".bytes + lesson.title.bytes + "\n"
 
   first = position.first_period
-  turn = schedule.dates[position.date]
+  turn = schedule.turns[position.date]
   time.date_text(turn.date)
     + " D"
     + signed_decimal(turn.rotation_day)
@@ -126,7 +137,7 @@ spec fn warning_lines(plan: Plan, schedule: Schedule, i: Int) -> [u8] {
   behind = range_list(0, i).count(above => is_behind(plan, schedule, above, position))
   moved_line = "moved ".bytes + time.date_text(date) + " " + lesson.title.bytes + "\n"
   behind_line = "behind ".bytes + signed_decimal(behind) + " " + lesson.title.bytes + "\n"
-  (if schedule.dates[position.date].date != date { moved_line } else { [] })
+  (if schedule.turns[position.date].date != date { moved_line } else { [] })
     + (if behind > 0 { behind_line } else { [] })
 }
 

@@ -8,8 +8,8 @@ import ./schedule { make_schedule }
 import ./term { DateRange }
 import ./timetable { Turn, is_school_open, list_turns, turn_days }
 
-pub fn is_ignored(plan: Plan, dates: [Turn], rule: DateRule) -> Bool {
-  proved require dates == list_turns(plan)
+pub fn is_ignored(plan: Plan, turns: [Turn], rule: DateRule) -> Bool {
+  proved require turns == list_turns(plan)
 
   claim result == deserves_warning(plan, rule) by {
     if rule is :periods(date) and is_school_open(plan, date) { open_date_takes_a_turn(plan, date) }
@@ -18,7 +18,7 @@ pub fn is_ignored(plan: Plan, dates: [Turn], rule: DateRule) -> Bool {
   match rule {
     :days_off(range) => range.last < plan.term.first or plan.term.last < range.first
     :wait(date) => date < plan.term.first
-    :periods(date) => target_for(dates, date) is not :on(_)
+    :periods(date) => target_for(turns, date) is not :on(_)
   }
 }
 

@@ -142,8 +142,8 @@ pub fn parse(input: [u8]) -> Plan {
   first = start else fail Problem.missing_start
   last = end else fail Problem.missing_end
   counts = rotation else fail Problem.missing_rotation
-  dates = DateRange.between(first, last) else fail Problem.end_before_start
-  Plan { term: dates, rotation: counts, holidays, snow, own_counts, items, dated_lines }
+  term_range = DateRange.between(first, last) else fail Problem.end_before_start
+  Plan { term: term_range, rotation: counts, holidays, snow, own_counts, items, dated_lines }
 }
 
 fn date_rule(entry: Entry) -> DateRule? {

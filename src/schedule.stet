@@ -8,26 +8,33 @@ import ./plan { FixedLesson, Item, Plan }
 import ./requests { count_fixed, count_ordinary, fixed_lessons, is_past_waits, list_requests }
 import ./timetable { Turn, count_given, is_school_open, is_snow_day, list_turns }
 
-// A position's date is an index into `dates`. `positions` are the ordinary lessons', and those
-// past the last position are unplaced.
-pub data Schedule { dates: List<Turn>, fixed: Bookings, positions: List<Position>, totals: Totals }
+// Each position has an index into `turns`. The ordinary lessons past the end of
+// `ordinary_positions` are unplaced.
+pub data Schedule {
+  turns: List<Turn>,
+  fixed: Bookings,
+  ordinary_positions: List<Position>,
+  totals: Totals,
+}
 
 pub fn make_schedule(plan: Plan) -> Schedule {
   // The plan's lessons are placed in the plan's turns, so P2, P3 and R8 hold of the whole calendar.
   spec available = list_turns(plan).map(turn => turn.periods)
   spec wanted = list_requests(plan.items, list_turns(plan))
-  claim result.dates == list_turns(plan)
+  claim result.turns == list_turns(plan)
   claim result.fixed == fixed.place(available, wanted.fixed)
-  claim result.positions == placement.place(available, result.fixed.reserved, wanted.ordinary)
-  claim result.totals
-    == placement.totals(available, result.fixed.reserved, wanted.ordinary, result.positions)
+  claim result.ordinary_positions
+    == placement.place(available, result.fixed.reserved, wanted.ordinary)
+  claim result.totals == placement.totals(
+    available, result.fixed.reserved, wanted.ordinary, result.ordinary_positions,
+  )
 
   // No lesson is on a weekend, a holiday, a snow day or a date outside the term, or in a period
   // past its date's own count or, if it has none, its rotation day's.
   claim result.fixed.positions.size == count_fixed(plan.items)
   claim every i, item in plan.items {
     if position_of(plan, result, i) is some(position) {
-      result.dates.get(position.date) is some(turn)
+      result.turns.get(position.date) is some(turn)
         and is_school_open(plan, turn.date)
         and 1 <= position.first_period
         and position.first_period + length_of(item) - 1 <= count_given(plan, turn)
@@ -63,12 +70,12 @@ pub fn make_schedule(plan: Plan) -> Schedule {
   }
 
   // By the calendar, each ordinary lesson is over before any later one begins.
-  claim placement.is_in_order(result.positions)
-  claim every later in 0..result.positions.size {
+  claim placement.is_in_order(result.ordinary_positions)
+  claim every later in 0..result.ordinary_positions.size {
     every earlier in 0..later {
-      first = result.positions[earlier]
-      second = result.positions[later]
-      result.dates[first.date].date < result.dates[second.date].date
+      first = result.ordinary_positions[earlier]
+      second = result.ordinary_positions[later]
+      result.turns[first.date].date < result.turns[second.date].date
         or (first.date == second.date
           and first.first_period + wanted.ordinary[earlier].length <= second.first_period)
     }
@@ -77,28 +84,28 @@ pub fn make_schedule(plan: Plan) -> Schedule {
   claim never panics
   claim terminates
 
-  dates = list_turns(plan)
-  periods = dates.map(turn => turn.periods)
-  requests = list_requests(plan.items, dates)
+  turns = list_turns(plan)
+  periods = turns.map(turn => turn.periods)
+  requests = list_requests(plan.items, turns)
   bookings = fixed.place(periods, requests.fixed)
-  positions = placement.place(periods, bookings.reserved, requests.ordinary)
-  totals = placement.totals(periods, bookings.reserved, requests.ordinary, positions)
+  ordinary_positions = placement.place(periods, bookings.reserved, requests.ordinary)
+  totals = placement.totals(periods, bookings.reserved, requests.ordinary, ordinary_positions)
   proof counts_rise(plan.items)
   proof fixed_lessons_are_apart(periods, requests.fixed, bookings.positions)
-  Schedule { dates, fixed: bookings, positions, totals }
+  Schedule { turns, fixed: bookings, ordinary_positions, totals }
 }
 
 // Where the plan's item i is. It's none for an unplaced lesson, and for a wait.
 pub spec fn position_of(plan: Plan, schedule: Schedule, i: Int) -> Position? {
   match plan.items[i] {
-    :lesson(_) => schedule.positions.get(count_ordinary(plan.items[..i]))
+    :lesson(_) => schedule.ordinary_positions.get(count_ordinary(plan.items[..i]))
     :fixed(_) => try schedule.fixed.positions.get(count_fixed(plan.items[..i]))
     :wait(_) => none
   }
 }
 
 spec fn date_of(plan: Plan, schedule: Schedule, i: Int) -> Date? {
-  (try schedule.dates.get((try position_of(plan, schedule, i)).date)).date
+  (try schedule.turns.get((try position_of(plan, schedule, i)).date)).date
 }
 
 spec fn length_of(item: Item) -> Int {
@@ -119,6 +126,6 @@ pub proof fn only_fixed_lines_matter(plan: Plan, other: Plan) {
   require other == Plan { ..plan, items: other.items }
   require fixed_lessons(other.items) == fixed_lessons(plan.items)
 
-  claim make_schedule(other).dates == make_schedule(plan).dates
+  claim make_schedule(other).turns == make_schedule(plan).turns
   claim make_schedule(other).fixed == make_schedule(plan).fixed
 }

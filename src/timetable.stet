@@ -49,8 +49,8 @@ pub spec fn turn_days(plan: Plan) -> List<Int> {
   plan.term.days().filter(term.is_weekday).filter(day => not term.is_covered(plan.holidays, day))
 }
 
-spec fn follows_rotation(plan: Plan, dates: [Turn]) -> Bool {
-  every i, turn in dates {
+spec fn follows_rotation(plan: Plan, turns: [Turn]) -> Bool {
+  every i, turn in turns {
     turn.rotation_day == 1 + i % plan.rotation.size
       and turn.is_snow == term.is_covered(plan.snow, time.epoch_day(turn.date))
       and turn.periods == if turn.is_snow { 0 } else { count_given(plan, turn) }
@@ -61,9 +61,9 @@ pub spec fn count_given(plan: Plan, turn: Turn) -> Int {
   plan.own_counts.get(turn.date) else plan.rotation[turn.rotation_day - 1]
 }
 
-pub spec fn are_in_order(dates: [Turn]) -> Bool {
-  every later in 0..dates.size {
-    every earlier in 0..later { dates[earlier].date < dates[later].date }
+pub spec fn are_in_order(turns: [Turn]) -> Bool {
+  every later in 0..turns.size {
+    every earlier in 0..later { turns[earlier].date < turns[later].date }
   }
 }
 
@@ -99,11 +99,11 @@ pub proof fn count_changes_only_its_date(plan: Plan, other: Plan, named: Date) {
 }
 
 // Returns the index of the first turn on or after the date, or the count of turns if there's none.
-pub fn first_turn_from(dates: [Turn], date: Date) -> Size {
-  claim result <= dates.size
-  claim if are_in_order(dates) {
-    every at, turn in dates { (at >= result) == (turn.date >= date) }
+pub fn first_turn_from(turns: [Turn], date: Date) -> Size {
+  claim result <= turns.size
+  claim if are_in_order(turns) {
+    every at, turn in turns { (at >= result) == (turn.date >= date) }
   }
 
-  dates.partition_point(turn => turn.date < date)
+  turns.partition_point(turn => turn.date < date)
 }

@@ -5,7 +5,7 @@ proof fn behind_counts_ordinary(plan: Plan, schedule: Schedule, i: Int, deadline
   require 0 <= i <= plan.items.size
   claim range_list(0, i).count(above => is_behind(plan, schedule, above, deadline))
     == range_list(0, count_ordinary(plan.items[..i]))
-      .count(lesson => placement.is_late(schedule.positions, lesson, deadline))
+      .count(lesson => placement.is_late(schedule.ordinary_positions, lesson, deadline))
 
   if i > 0 { behind_counts_ordinary(plan, schedule, i - 1, deadline) }
 }

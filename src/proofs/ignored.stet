@@ -52,14 +52,14 @@ proof fn same_turns(plan: Plan, other: Plan) {
   prove every turn in list_turns(plan) { turn.is_snow or is_school_open(plan, turn.date) }
 }
 
-proof fn early_waits_hold_nothing(plan: Plan, items: [Item], dates: [Turn]) {
-  require every turn in dates { plan.term.first <= turn.date }
-  claim 0 <= held_until(items, dates) == held_until(heeded_items(plan, items), dates)
-  claim ordinary_needs(items, dates) == ordinary_needs(heeded_items(plan, items), dates)
+proof fn early_waits_hold_nothing(plan: Plan, items: [Item], turns: [Turn]) {
+  require every turn in turns { plan.term.first <= turn.date }
+  claim 0 <= held_until(items, turns) == held_until(heeded_items(plan, items), turns)
+  claim ordinary_needs(items, turns) == ordinary_needs(heeded_items(plan, items), turns)
   claim fixed_lessons(items) == fixed_lessons(heeded_items(plan, items))
 
   if not items.is_empty() {
-    early_waits_hold_nothing(plan, items[..items.size - 1], dates)
+    early_waits_hold_nothing(plan, items[..items.size - 1], turns)
   }
 }
 
