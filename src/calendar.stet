@@ -45,7 +45,7 @@ pub fn report(plan: Plan) -> Text {
         add_lesson_line(edit output, schedule.turns, lesson, placed)
         if placed is some(position) {
           proof behind_counts_ordinary(plan, schedule, i, position)
-          add_moved_line(edit warnings, lesson, date, schedule.turns[position.date].date)
+          add_moved_line(edit warnings, lesson, date, schedule.turns[position.turn_index].date)
           add_behind_line(
             edit warnings,
             lesson,
@@ -69,7 +69,7 @@ pub fn report(plan: Plan) -> Text {
 
 fn add_lesson_line(edit output: Text, turns: [Turn], lesson: Lesson, placed: Position?) {
   if placed is some(position) {
-    turn = turns[position.date]
+    turn = turns[position.turn_index]
     span = "{position.first_period}-{position.last_period(lesson.length)}"
     output.add("{turn.date} D{turn.rotation_day} {span} {lesson.title}\n")
   } else {
@@ -118,7 +118,7 @@ spec fn lesson_line(plan: Plan, schedule: Schedule, i: Int) -> [u8] {
     position_of(plan, schedule, i) else return "unplaced ".bytes + lesson.title.bytes + "\n"
 
   first = position.first_period
-  turn = schedule.turns[position.date]
+  turn = schedule.turns[position.turn_index]
   time.date_text(turn.date)
     + " D"
     + signed_decimal(turn.rotation_day)
@@ -137,7 +137,7 @@ spec fn warning_lines(plan: Plan, schedule: Schedule, i: Int) -> [u8] {
   behind = range_list(0, i).count(above => is_behind(plan, schedule, above, position))
   moved_line = "moved ".bytes + time.date_text(date) + " " + lesson.title.bytes + "\n"
   behind_line = "behind ".bytes + signed_decimal(behind) + " " + lesson.title.bytes + "\n"
-  (if schedule.turns[position.date].date != date { moved_line } else { [] })
+  (if schedule.turns[position.turn_index].date != date { moved_line } else { [] })
     + (if behind > 0 { behind_line } else { [] })
 }
 

@@ -1,10 +1,10 @@
-// Places the fixed lessons, which is done before any ordinary lesson is looked at. A date here is
-// an index into the list of period counts.
+// Places the fixed lessons, which is done before any ordinary lesson is looked at. This module
+// knows a date only by the index of its turn, which has `periods[turn_index]` periods.
 part proofs/fixed
 
 import ./placement { Length, PeriodCount, Position }
 
-// Where a fixed lesson may go.
+// Where a fixed lesson may go. A number is the index of its own date's turn.
 pub type Target =
   | on(Size)     // only on its own date
   | after(Size)  // on any date after its own, which is a snow day
@@ -12,14 +12,15 @@ pub type Target =
 
 pub data FixedRequest { length: Length, target: Target }
 
-// Fixed lessons leave no gaps, so on each date they have just the first `reserved[date]` periods.
+// Fixed lessons leave no gaps, so they have just the first `reserved[turn_index]` periods of a
+// turn.
 pub data Bookings { positions: List<Position?>, reserved: List<PeriodCount> }
 
 // Carries out the first two rounds of R6. Item i of the result's positions is lesson i's, and is
 // none if it's unplaced.
 pub fn place(periods: [PeriodCount], lessons: [FixedRequest]) -> Bookings {
   proved require every lesson in lessons {
-    if lesson.target is :after(date) { date < periods.size }
+    if lesson.target is :after(turn_index) { turn_index < periods.size }
   }
 
   // R6 and R9: each lesson gets the earliest position that's open to it, or none if there's none.
@@ -41,11 +42,12 @@ pub fn place(periods: [PeriodCount], lessons: [FixedRequest]) -> Bookings {
     invariant is_done_up_to(periods, lessons, bookings, i)
 
     spec before = bookings
-    if lesson.target is :on(date) and has_room(periods, bookings.reserved, date, lesson.length) {
-      bookings.book(i, date, lesson.length)
+    if lesson.target is :on(turn_index)
+        and has_room(periods, bookings.reserved, turn_index, lesson.length) {
+      bookings.book(i, turn_index, lesson.length)
 
       // Its own date is the only one that it may have, so that's the first with room.
-      proof book_earliest(periods, lessons, before, bookings, i, date)
+      proof book_earliest(periods, lessons, before, bookings, i, turn_index)
     }
   }
 
@@ -55,13 +57,14 @@ pub fn place(periods: [PeriodCount], lessons: [FixedRequest]) -> Bookings {
     invariant searches[0].length == 1 and searches[0].is_sound(periods, bookings.reserved)
     invariant searches[1].length == 2 and searches[1].is_sound(periods, bookings.reserved)
 
-    :after(snow_day) = lesson.target else continue
+    :after(snow_index) = lesson.target else continue
     spec before = bookings
-    if searches[lesson.length - 1].first_after(periods, bookings.reserved, snow_day) is some(date) {
-      bookings.book(i, date, lesson.length)
+    if searches[lesson.length - 1].first_after(periods, bookings.reserved, snow_index)
+        is some(turn_index) {
+      bookings.book(i, turn_index, lesson.length)
 
-      // The search passed only dates that have no room.
-      proof book_earliest(periods, lessons, before, bookings, i, date)
+      // The search passed only turns that have no room.
+      proof book_earliest(periods, lessons, before, bookings, i, turn_index)
     }
   }
 
@@ -73,49 +76,49 @@ pub spec fn step_of(lessons: [FixedRequest], i: Int) -> Int {
   if lessons[i].target is :after(_) { lessons.size + i } else { i }
 }
 
-pub spec fn allows(target: Target, date: Int) -> Bool {
+pub spec fn allows(target: Target, turn_index: Int) -> Bool {
   match target {
-    :on(own) => date == own
-    :after(own) => date > own
+    :on(own) => turn_index == own
+    :after(own) => turn_index > own
     :nowhere => false
   }
 }
 
-// Whether lesson i has any of this date's periods from `first` through `last`.
+// Whether lesson i has any of this turn's periods from `first` through `last`.
 pub spec fn overlaps(
   lessons: [FixedRequest],
   positions: [Position?],
   i: Int,
-  date: Int,
+  turn_index: Int,
   first: Int,
   last: Int,
 ) -> Bool {
   0 <= i < lessons.size
     and i < positions.size
     and positions[i] is some(position)
-    and position.date == date
+    and position.turn_index == turn_index
     and position.first_period <= last
     and first < position.first_period + lessons[i].length
 }
 
-// Whether lesson i may have this date, which has its periods from `first` on, and no lesson that's
+// Whether lesson i may have this turn, which has its periods from `first` on, and no lesson that's
 // placed before it has any of them.
 pub spec fn is_open(
   periods: [PeriodCount],
   lessons: [FixedRequest],
   positions: [Position?],
   i: Int,
-  date: Int,
+  turn_index: Int,
   first: Int,
 ) -> Bool {
   last = first + lessons[i].length - 1
-  0 <= date < periods.size
-    and allows(lessons[i].target, date)
+  0 <= turn_index < periods.size
+    and allows(lessons[i].target, turn_index)
     and 1 <= first
-    and last <= periods[date]
+    and last <= periods[turn_index]
     and every other in 0..lessons.size {
       step_of(lessons, other) >= step_of(lessons, i)
-        or not overlaps(lessons, positions, other, date, first, last)
+        or not overlaps(lessons, positions, other, turn_index, first, last)
     }
 }
 
@@ -126,59 +129,65 @@ pub spec fn is_earliest(
   i: Int,
 ) -> Bool {
   (if positions[i] is some(position) {
-    is_open(periods, lessons, positions, i, position.date, position.first_period)
+    is_open(periods, lessons, positions, i, position.turn_index, position.first_period)
   } else {
     true
   })
-    and every date: Int, first: Int {
-      if is_open(periods, lessons, positions, i, date, first) {
+    and every turn_index: Int, first: Int {
+      if is_open(periods, lessons, positions, i, turn_index, first) {
         positions[i] is some(position)
-          and (date > position.date or (date == position.date and first >= position.first_period))
+          and (turn_index > position.turn_index
+            or (turn_index == position.turn_index and first >= position.first_period))
       }
     }
 }
 
-// Whether each lesson is within its date's reserved periods, and each of those has a lesson.
+// Whether each lesson is within its turn's reserved periods, and each of those has a lesson.
 pub spec fn is_reserved_exactly(lessons: [FixedRequest], bookings: Bookings) -> Bool {
   (every i, placed in bookings.positions {
     if placed is some(position) {
       i < lessons.size
-        and 0 <= position.date < bookings.reserved.size
-        and position.first_period + lessons[i].length - 1 <= bookings.reserved[position.date]
+        and 0 <= position.turn_index < bookings.reserved.size
+        and position.first_period + lessons[i].length - 1 <= bookings.reserved[position.turn_index]
     }
   })
-    and every date, count in bookings.reserved {
+    and every turn_index, count in bookings.reserved {
       every period in 1..=count {
         any i in 0..lessons.size {
-          overlaps(lessons, bookings.positions, i, date, period, period)
+          overlaps(lessons, bookings.positions, i, turn_index, period, period)
         }
       }
     }
 }
 
-fn has_room(periods: [PeriodCount], reserved: [PeriodCount], date: Size, length: Length) -> Bool {
-  date < periods.size and reserved[date] + length <= periods[date]
+fn has_room(
+  periods: [PeriodCount],
+  reserved: [PeriodCount],
+  turn_index: Size,
+  length: Length,
+) -> Bool {
+  turn_index < periods.size and reserved[turn_index] + length <= periods[turn_index]
 }
 
-fn Bookings.book(edit self, lesson: Int, date: Int, length: Length) {
-  @positions[lesson] = Position { date, first_period: @reserved[date] + 1 }
-  @reserved[date] += length
+fn Bookings.book(edit self, lesson: Int, turn_index: Int, length: Length) {
+  @positions[lesson] = Position { turn_index, first_period: @reserved[turn_index] + 1 }
+  @reserved[turn_index] += length
 }
 
-// Finds dates with room for lessons of one length. Any number of lessons may be moved, each past
-// centuries of full dates, so it remembers the runs that it has passed: no date between `date` and
-// `next[date]` has room. That stays true, since a date never gets room back.
+// Finds turns with room for lessons of one length. Any number of lessons may be moved, each past
+// centuries of full turns, so it remembers the runs that it has passed: no turn between i and
+// `next[i]` has room. That stays true, since a turn never gets room back.
 data RoomSearch { length: Length, next: List<Size> }
 
 spec fn RoomSearch.is_sound(self, periods: [PeriodCount], reserved: [PeriodCount]) -> Bool {
-  @next.size == periods.size and reserved.size == periods.size and every date, next in @next {
-    date < next <= periods.size
-      and every between in date + 1..next { reserved[between] + @length > periods[between] }
+  @next.size == periods.size and reserved.size == periods.size and every turn_index, next in @next {
+    turn_index < next <= periods.size
+      and every between in turn_index + 1..next { reserved[between] + @length > periods[between] }
   }
 }
 
-fn RoomSearch.new(date_count: Size, length: Length) -> RoomSearch {
-  RoomSearch { length, next: List.filled_by(date_count, date => date + 1) }
+fn RoomSearch.new(turn_count: Size, length: Length) -> RoomSearch {
+  RoomSearch { length, next: List.filled_by(turn_count, turn_index => turn_index + 1) }
 }
 
 fn RoomSearch.first_after(
@@ -190,12 +199,12 @@ fn RoomSearch.first_after(
   proved require @is_sound(periods, reserved), start < periods.size
 
   claim @length == old @length and @is_sound(periods, reserved)
-  claim if result is some(date) {
-    start < date < periods.size and reserved[date] + @length <= periods[date]
+  claim if result is some(turn_index) {
+    start < turn_index < periods.size and reserved[turn_index] + @length <= periods[turn_index]
   }
 
-  claim every date in start + 1..(result else periods.size) {
-    reserved[date] + @length > periods[date]
+  claim every turn_index in start + 1..(result else periods.size) {
+    reserved[turn_index] + @length > periods[turn_index]
   }
 
   claim never panics
@@ -203,7 +212,10 @@ fn RoomSearch.first_after(
 
   var found = @next[start]
   while found < periods.size and not has_room(periods, reserved, found, @length) {
-    invariant every date in start + 1..found { reserved[date] + @length > periods[date] }
+    invariant every turn_index in start + 1..found {
+      reserved[turn_index] + @length > periods[turn_index]
+    }
+
     decreases periods.size - found
 
     found = @next[found]

@@ -1,5 +1,8 @@
-fn at(date: Int, first_period: Int) -> Position? { Position { date, first_period } }
-fn on(date: Size, length: Length) -> FixedRequest { FixedRequest { length, target: :on(date) } }
+fn at(turn_index: Int, first_period: Int) -> Position? { Position { turn_index, first_period } }
+
+fn on(turn_index: Size, length: Length) -> FixedRequest {
+  FixedRequest { length, target: :on(turn_index) }
+}
 
 test "lessons fill their own dates from the first period" {
   bookings = place([3, 2, 2], [on(2, 1), on(0, 1), on(0, 2)])
@@ -15,8 +18,8 @@ test "a lesson whose date takes no turn is unplaced" {
   expect place([2], [FixedRequest { length: 1, target: :nowhere }]).positions == [none]
 }
 
-fn after(date: Size, length: Length) -> FixedRequest {
-  FixedRequest { length, target: :after(date) }
+fn after(turn_index: Size, length: Length) -> FixedRequest {
+  FixedRequest { length, target: :after(turn_index) }
 }
 
 test "a moved lesson gives way to one on its own date, even one that's listed below it" {

@@ -1,4 +1,4 @@
-fn at(date: Int, first_period: Int) -> Position { Position { date, first_period } }
+fn at(turn_index: Int, first_period: Int) -> Position { Position { turn_index, first_period } }
 
 fn without_waits(lengths: [Length]) -> List<Request> {
   lengths.map(length => Request { length, not_before: 0 })

@@ -34,7 +34,7 @@ pub fn make_schedule(plan: Plan) -> Schedule {
   claim result.fixed.positions.size == count_fixed(plan.items)
   claim every i, item in plan.items {
     if position_of(plan, result, i) is some(position) {
-      result.turns.get(position.date) is some(turn)
+      result.turns.get(position.turn_index) is some(turn)
         and is_school_open(plan, turn.date)
         and 1 <= position.first_period
         and position.first_period + length_of(item) - 1 <= count_given(plan, turn)
@@ -75,8 +75,8 @@ pub fn make_schedule(plan: Plan) -> Schedule {
     every earlier in 0..later {
       first = result.ordinary_positions[earlier]
       second = result.ordinary_positions[later]
-      result.turns[first.date].date < result.turns[second.date].date
-        or (first.date == second.date
+      result.turns[first.turn_index].date < result.turns[second.turn_index].date
+        or (first.turn_index == second.turn_index
           and first.first_period + wanted.ordinary[earlier].length <= second.first_period)
     }
   }
@@ -105,7 +105,7 @@ pub spec fn position_of(plan: Plan, schedule: Schedule, i: Int) -> Position? {
 }
 
 spec fn date_of(plan: Plan, schedule: Schedule, i: Int) -> Date? {
-  (try schedule.turns.get((try position_of(plan, schedule, i)).date)).date
+  (try schedule.turns.get((try position_of(plan, schedule, i)).turn_index)).date
 }
 
 spec fn length_of(item: Item) -> Int {

@@ -1,4 +1,4 @@
-// Why giving each lesson the next unreserved periods of a date with room follows R6.
+// Why giving each lesson the next unreserved periods of a turn with room follows R6.
 part of fixed
 
 // Whether the lessons that come before `step` have their right places, and no other has any.
@@ -20,27 +20,30 @@ spec fn is_done_up_to(
     }
 }
 
-// Booking the first date with room settles one more lesson, and unsettles none.
+// Booking the first turn with room settles one more lesson, and unsettles none.
 proof fn book_earliest(
   periods: [PeriodCount],
   lessons: [FixedRequest],
   before: Bookings,
   after: Bookings,
   i: Int,
-  date: Int,
+  turn_index: Int,
 ) {
   require 0 <= i < lessons.size, is_done_up_to(periods, lessons, before, step_of(lessons, i))
-  require 0 <= date < periods.size, allows(lessons[i].target, date)
-  require before.reserved[date] + lessons[i].length <= periods[date]
-  require every earlier in 0..date {
+  require 0 <= turn_index < periods.size, allows(lessons[i].target, turn_index)
+  require before.reserved[turn_index] + lessons[i].length <= periods[turn_index]
+  require every earlier in 0..turn_index {
     not allows(lessons[i].target, earlier)
       or before.reserved[earlier] + lessons[i].length > periods[earlier]
   }
 
-  require after.positions
-    == before.positions.with_item_at(i, Position { date, first_period: before.reserved[date] + 1 })
+  require after.positions == before.positions.with_item_at(i, Position {
+    turn_index,
+    first_period: before.reserved[turn_index] + 1,
+  })
+
   require after.reserved
-    == before.reserved.with_item_at(date, before.reserved[date] + lessons[i].length)
+    == before.reserved.with_item_at(turn_index, before.reserved[turn_index] + lessons[i].length)
   claim is_done_up_to(periods, lessons, after, step_of(lessons, i) + 1)
 
   prove every other in 0..lessons.size {

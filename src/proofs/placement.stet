@@ -1,8 +1,8 @@
 // Why the sums in `totals` and `count_behind` are the counts that R8 and R11 ask for.
 part of placement
 
-spec fn is_up_to(date: Int, period: Int, end_date: Int, end_period: Int) -> Bool {
-  date < end_date or (date == end_date and period <= end_period)
+spec fn is_up_to(turn_index: Int, period: Int, end_index: Int, end_period: Int) -> Bool {
+  turn_index < end_index or (turn_index == end_index and period <= end_period)
 }
 
 // If two tests share out the periods that pass a third, their counts add up to its count.
@@ -12,9 +12,10 @@ proof fn counts_add_up(
   one: fn(Int, Int) -> Bool,
   other: fn(Int, Int) -> Bool,
 ) {
-  require every date in 0..periods.size {
-    every period in 1..=periods[date] {
-      Int(whole(date, period)) == Int(one(date, period)) + Int(other(date, period))
+  require every turn_index in 0..periods.size {
+    every period in 1..=periods[turn_index] {
+      Int(whole(turn_index, period))
+        == Int(one(turn_index, period)) + Int(other(turn_index, period))
     }
   }
 
@@ -29,34 +30,38 @@ proof fn count_between(size: Int, after: Int, through: Int) {
   if size > 0 { count_between(size - 1, after, through) }
 }
 
-proof fn count_run(periods: [PeriodCount], on_date: Int, after: Int, through: Int) {
-  require 0 <= on_date < periods.size, 0 <= after <= through <= periods[on_date]
-  claim count_periods(periods, (date, period) => date == on_date and after < period <= through)
-    == through - after
+proof fn count_run(periods: [PeriodCount], run_index: Int, after: Int, through: Int) {
+  require 0 <= run_index < periods.size, 0 <= after <= through <= periods[run_index]
+  claim count_periods(
+    periods,
+    (turn_index, period) => turn_index == run_index and after < period <= through,
+  ) == through - after
 
-  count_between(periods[on_date], after, through)
+  count_between(periods[run_index], after, through)
   sum_differs_at(
     range_list(0, periods.size),
-    on_date,
-    date => range_list(1, periods[date] + 1)
-      .count(period => date == on_date and after < period <= through),
+    run_index,
+    turn_index => range_list(1, periods[turn_index] + 1)
+      .count(period => turn_index == run_index and after < period <= through),
     _ => 0,
   )
 }
 
-proof fn count_up_to(periods: [PeriodCount], end_date: Int, end_period: Int) {
-  require 0 <= end_date < periods.size, 0 <= end_period <= periods[end_date]
-  claim count_periods(periods, (date, period) => is_up_to(date, period, end_date, end_period))
-    == periods[..end_date].sum() + end_period
+proof fn count_up_to(periods: [PeriodCount], end_index: Int, end_period: Int) {
+  require 0 <= end_index < periods.size, 0 <= end_period <= periods[end_index]
+  claim count_periods(
+    periods,
+    (turn_index, period) => is_up_to(turn_index, period, end_index, end_period),
+  ) == periods[..end_index].sum() + end_period
 
-  previous_size = periods.get(end_date - 1) else 0
-  if end_date > 0 { count_up_to(periods, end_date - 1, previous_size) }
-  count_run(periods, end_date, 0, end_period)
+  previous_size = periods.get(end_index - 1) else 0
+  if end_index > 0 { count_up_to(periods, end_index - 1, previous_size) }
+  count_run(periods, end_index, 0, end_period)
   counts_add_up(
     periods,
-    (date, period) => is_up_to(date, period, end_date, end_period),
-    (date, period) => is_up_to(date, period, end_date - 1, previous_size),
-    (date, period) => date == end_date and 0 < period <= end_period,
+    (turn_index, period) => is_up_to(turn_index, period, end_index, end_period),
+    (turn_index, period) => is_up_to(turn_index, period, end_index - 1, previous_size),
+    (turn_index, period) => turn_index == end_index and 0 < period <= end_period,
   )
 }
 
@@ -64,7 +69,7 @@ proof fn count_reserved_from(periods: [PeriodCount], reserved: [PeriodCount], fr
   require is_within(periods, reserved), 0 <= from <= periods.size
   claim count_periods(
     periods,
-    (date, period) => date >= from and is_reserved(reserved, date, period),
+    (turn_index, period) => turn_index >= from and is_reserved(reserved, turn_index, period),
   ) == reserved[from..].sum()
   decreases periods.size - from
 
@@ -74,9 +79,9 @@ proof fn count_reserved_from(periods: [PeriodCount], reserved: [PeriodCount], fr
     count_run(periods, from, 0, through)
     counts_add_up(
       periods,
-      (date, period) => date >= from and is_reserved(reserved, date, period),
-      (date, period) => date >= from + 1 and is_reserved(reserved, date, period),
-      (date, period) => date == from and 0 < period <= through,
+      (turn_index, period) => turn_index >= from and is_reserved(reserved, turn_index, period),
+      (turn_index, period) => turn_index >= from + 1 and is_reserved(reserved, turn_index, period),
+      (turn_index, period) => turn_index == from and 0 < period <= through,
     )
   }
 }
@@ -91,7 +96,7 @@ proof fn count_occupied(
   require is_placement(periods, reserved, lessons, positions)
   claim count_periods(
     periods,
-    (date, period) => is_occupied(reserved, lessons, positions, date, period),
+    (turn_index, period) => is_occupied(reserved, lessons, positions, turn_index, period),
   ) == reserved.sum() + lessons[..positions.size].sum(lesson => lesson.length)
 
   if positions.last() is some(last) {
@@ -99,12 +104,12 @@ proof fn count_occupied(
     after = last.first_period - 1
     through = after + lessons[earlier.size].length
     count_occupied(periods, reserved, lessons, earlier)
-    count_run(periods, last.date, after, through)
+    count_run(periods, last.turn_index, after, through)
     counts_add_up(
       periods,
-      (date, period) => is_occupied(reserved, lessons, positions, date, period),
-      (date, period) => is_occupied(reserved, lessons, earlier, date, period),
-      (date, period) => date == last.date and after < period <= through,
+      (turn_index, period) => is_occupied(reserved, lessons, positions, turn_index, period),
+      (turn_index, period) => is_occupied(reserved, lessons, earlier, turn_index, period),
+      (turn_index, period) => turn_index == last.turn_index and after < period <= through,
     )
   } else {
     count_reserved_from(periods, reserved, 0)
@@ -120,64 +125,65 @@ proof fn count_all(
 ) {
   claim count_periods(
     periods,
-    (date, period) => is_occupied(reserved, lessons, positions, date, period),
+    (turn_index, period) => is_occupied(reserved, lessons, positions, turn_index, period),
   )
       + count_periods(
         periods,
-        (date, period) => is_skipped(reserved, lessons, positions, date, period),
+        (turn_index, period) => is_skipped(reserved, lessons, positions, turn_index, period),
       )
       + count_periods(
         periods,
-        (date, period) => is_free(reserved, lessons, positions, date, period),
+        (turn_index, period) => is_free(reserved, lessons, positions, turn_index, period),
       )
     == periods.sum()
 
   counts_add_up(
     periods,
     (_, _) => true,
-    (date, period) => is_occupied(reserved, lessons, positions, date, period),
-    (date, period) => not is_occupied(reserved, lessons, positions, date, period),
+    (turn_index, period) => is_occupied(reserved, lessons, positions, turn_index, period),
+    (turn_index, period) => not is_occupied(reserved, lessons, positions, turn_index, period),
   )
   counts_add_up(
     periods,
-    (date, period) => not is_occupied(reserved, lessons, positions, date, period),
-    (date, period) => is_skipped(reserved, lessons, positions, date, period),
-    (date, period) => is_free(reserved, lessons, positions, date, period),
+    (turn_index, period) => not is_occupied(reserved, lessons, positions, turn_index, period),
+    (turn_index, period) => is_skipped(reserved, lessons, positions, turn_index, period),
+    (turn_index, period) => is_free(reserved, lessons, positions, turn_index, period),
   )
 }
 
-// The periods past the last ordinary lesson's end are free, unless a later date reserves them.
+// The periods past the last ordinary lesson's end are free, unless a later turn reserves them.
 proof fn count_free(
   periods: [PeriodCount],
   reserved: [PeriodCount],
   lessons: [Request],
   positions: [Position],
-  end_date: Int,
+  end_index: Int,
   end_period: Int,
 ) {
   require is_placement(periods, reserved, lessons, positions)
   require positions.last() is some(last)
-    and end_date == last.date
+    and end_index == last.turn_index
     and end_period == last.first_period + lessons[positions.size - 1].length - 1
   claim count_periods(
     periods,
-    (date, period) => is_free(reserved, lessons, positions, date, period),
-  ) == periods[end_date..].sum() - end_period - reserved[end_date + 1..].sum()
+    (turn_index, period) => is_free(reserved, lessons, positions, turn_index, period),
+  ) == periods[end_index..].sum() - end_period - reserved[end_index + 1..].sum()
 
-  count_reserved_from(periods, reserved, end_date + 1)
-  count_up_to(periods, end_date, end_period)
+  count_reserved_from(periods, reserved, end_index + 1)
+  count_up_to(periods, end_index, end_period)
   prove count_periods(periods, (_, _) => true) == periods.sum()
   counts_add_up(
     periods,
     (_, _) => true,
-    (date, period) => is_up_to(date, period, end_date, end_period),
-    (date, period) => not is_up_to(date, period, end_date, end_period),
+    (turn_index, period) => is_up_to(turn_index, period, end_index, end_period),
+    (turn_index, period) => not is_up_to(turn_index, period, end_index, end_period),
   )
   counts_add_up(
     periods,
-    (date, period) => not is_up_to(date, period, end_date, end_period),
-    (date, period) => date >= end_date + 1 and is_reserved(reserved, date, period),
-    (date, period) => is_free(reserved, lessons, positions, date, period),
+    (turn_index, period) => not is_up_to(turn_index, period, end_index, end_period),
+    (turn_index, period) => turn_index >= end_index + 1
+      and is_reserved(reserved, turn_index, period),
+    (turn_index, period) => is_free(reserved, lessons, positions, turn_index, period),
   )
 }
 

@@ -12,7 +12,9 @@ proof fn fixed_lessons_are_apart(
   require every i in 0..lessons.size { fixed.is_earliest(periods, lessons, positions, i) }
   claim every i in 0..lessons.size {
     every j in 0..i {
-      if positions[i] is some(one) and positions[j] is some(other) and one.date == other.date {
+      if positions[i] is some(one)
+          and positions[j] is some(other)
+          and one.turn_index == other.turn_index {
         one.first_period + lessons[i].length <= other.first_period
           or other.first_period + lessons[j].length <= one.first_period
       }
