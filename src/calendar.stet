@@ -4,7 +4,7 @@ part proofs/calendar
 import time { Date }
 import ./ignored { deserves_warning, is_ignored }
 import ./placement { Position, Totals }
-import ./plan { DatedLine, FixedLesson, Lesson, Plan }
+import ./plan { IgnorableLine, FixedLesson, Lesson, Plan }
 import ./requests { count_fixed, count_ordinary }
 import ./schedule { Schedule, make_schedule, position_of }
 import ./timetable { Turn, list_turns }
@@ -16,8 +16,8 @@ pub fn report(plan: Plan) -> Text {
   spec scheduled = make_schedule(plan)
   claim result.bytes
     == range_list(0, plan.items.size).flat_map(i => lesson_line(plan, scheduled, i))
-      + range_list(0, plan.items.size).flat_map(i => warning_lines(plan, scheduled, i))
-      + plan.dated_lines.flat_map(line => ignored_line(plan, line))
+      + range_list(0, plan.items.size).flat_map(i => moved_and_behind_lines(plan, scheduled, i))
+      + plan.ignorable_lines.flat_map(line => ignored_line(plan, line))
       + totals_line(scheduled.totals)
 
   schedule = make_schedule(plan)
@@ -26,7 +26,7 @@ pub fn report(plan: Plan) -> Text {
     // The lines so far are right. Without this, the proof takes a long search.
     invariant output.bytes == range_list(0, i).flat_map(done => lesson_line(plan, scheduled, done))
     invariant warnings.bytes
-      == range_list(0, i).flat_map(done => warning_lines(plan, scheduled, done))
+      == range_list(0, i).flat_map(done => moved_and_behind_lines(plan, scheduled, done))
     invariant ordinary_above == count_ordinary(plan.items[..i])
     invariant fixed_above == count_fixed(plan.items[..i])
 
@@ -99,9 +99,9 @@ fn add_ignored_lines(edit output: Text, plan: Plan, turns: [Turn]) {
   proved require turns == list_turns(plan)
 
   claim output.bytes
-    == (old output).bytes + plan.dated_lines.flat_map(line => ignored_line(plan, line))
+    == (old output).bytes + plan.ignorable_lines.flat_map(line => ignored_line(plan, line))
 
-  for line in plan.dated_lines {
+  for line in plan.ignorable_lines {
     if is_ignored(plan, turns, line.rule) { output.add("ignored line {line.number}\n") }
   }
 }
@@ -131,7 +131,7 @@ spec fn lesson_line(plan: Plan, schedule: Schedule, i: Int) -> [u8] {
     + "\n"
 }
 
-spec fn warning_lines(plan: Plan, schedule: Schedule, i: Int) -> [u8] {
+spec fn moved_and_behind_lines(plan: Plan, schedule: Schedule, i: Int) -> [u8] {
   :fixed(FixedLesson { date, lesson }) = plan.items[i] else return []
   position = position_of(plan, schedule, i) else return []
   behind = range_list(0, i).count(above => is_behind(plan, schedule, above, position))
@@ -148,7 +148,7 @@ spec fn is_behind(plan: Plan, schedule: Schedule, i: Int, deadline: Position) ->
   placement.begins_after(position, deadline)
 }
 
-spec fn ignored_line(plan: Plan, line: DatedLine) -> [u8] {
+spec fn ignored_line(plan: Plan, line: IgnorableLine) -> [u8] {
   if not deserves_warning(plan, line.rule) { return [] }
   "ignored line ".bytes + signed_decimal(line.number) + "\n"
 }

@@ -24,8 +24,9 @@ pub type Item = lesson(Lesson) | fixed(Frozen<FixedLesson>) | wait(Date)
 // What a line asks of certain dates. If they're the wrong ones, the line has no effect.
 pub type DateRule = days_off(DateRange) | wait(Date) | periods(Date)
 
-// Lines are numbered from 1, as in a refusal.
-pub data DatedLine { number: Int, rule: DateRule }
+// A `holiday`, `snow`, `wait` or `periods` line, which are the kinds that can get an `ignored`
+// warning. Lines are numbered from 1, as in a refusal.
+pub data IgnorableLine { number: Int, rule: DateRule }
 
 pub data Plan {
   term: DateRange,
@@ -34,7 +35,10 @@ pub data Plan {
   snow: List<DateRange>,
   own_counts: Map<Date, PeriodCount>,
   items: List<Item>,
-  dated_lines: List<DatedLine>,
+
+  // This is kept only for the `ignored` warnings, and no lesson is placed by it. It repeats dates
+  // from the fields above, since those have lost their line numbers and any replaced counts.
+  ignorable_lines: List<IgnorableLine>,
 }
 
 pub type Problem =
@@ -58,7 +62,7 @@ type Entry =
 // Fails with the first Problem that applies, in the order that Problem lists them.
 pub fn parse(input: [u8]) -> Plan {
   // These claims take what each line says from `parse_line`, whose claims stop at the keyword.
-  spec entries = without_mark(input).line_list().map(line => parse_line(line))
+  spec entries = without_byte_order_mark(input).line_list().map(line => parse_line(line))
   spec is_well_formed = every i in 0..entries.size { not is_malformed(entries, i) }
   spec has_start = not starts(entries).is_empty()
   spec has_end = not ends(entries).is_empty()
@@ -93,7 +97,7 @@ pub fn parse(input: [u8]) -> Plan {
       and holiday_ranges(entries) == result.holidays
       and snow_ranges(entries) == result.snow
       and listed_items(entries) == result.items
-      and numbered_rules(entries) == result.dated_lines.map(line => (line.number, line.rule))
+      and numbered_rules(entries) == result.ignorable_lines.map(line => (line.number, line.rule))
   }
 
   // R12: a date has its own count just if a line gives it one, and the last such line wins.
@@ -103,13 +107,13 @@ pub fn parse(input: [u8]) -> Plan {
     }
   }
 
-  proof lone_cr_stays_in_a_line(without_mark(input))
-  proof pasted_break_stays_in_a_line(without_mark(input))
+  proof lone_cr_stays_in_a_line(without_byte_order_mark(input))
+  proof pasted_break_stays_in_a_line(without_byte_order_mark(input))
 
   var start: Date? = none, end: Date? = none, rotation: Rotation? = none
   var holidays = List<DateRange>(), snow = List<DateRange>(), items = List<Item>()
-  var own_counts = Map<Date, PeriodCount>(), dated_lines = List<DatedLine>()
-  for index, line in without_mark(input).lines() {
+  var own_counts = Map<Date, PeriodCount>(), ignorable_lines = List<IgnorableLine>()
+  for index, line in without_byte_order_mark(input).lines() {
     invariant every i in 0..index { not is_malformed(entries, i) }
     invariant starts(entries[..index]) == if start is some(date) { [date] } else { [] }
     invariant ends(entries[..index]) == if end is some(date) { [date] } else { [] }
@@ -117,7 +121,8 @@ pub fn parse(input: [u8]) -> Plan {
     invariant holiday_ranges(entries[..index]) == holidays
     invariant snow_ranges(entries[..index]) == snow
     invariant listed_items(entries[..index]) == items
-    invariant numbered_rules(entries[..index]) == dated_lines.map(done => (done.number, done.rule))
+    invariant numbered_rules(entries[..index])
+      == ignorable_lines.map(done => (done.number, done.rule))
     invariant every date: Date {
       own_counts.get(date) == counts_for(entries[..index], date).last()
     }
@@ -125,7 +130,7 @@ pub fn parse(input: [u8]) -> Plan {
     number = index + 1
     malformed = Problem.malformed_line(number)
     entry = parse_line(line) else fail malformed
-    if date_rule(entry) is some(rule) { dated_lines.push(DatedLine { number, rule }) }
+    if date_rule(entry) is some(rule) { ignorable_lines.push(IgnorableLine { number, rule }) }
     match take entry {
       :comment => {}
       :start(date) if start is none => start = date
@@ -143,7 +148,7 @@ pub fn parse(input: [u8]) -> Plan {
   last = end else fail Problem.missing_end
   counts = rotation else fail Problem.missing_rotation
   term_range = DateRange.between(first, last) else fail Problem.end_before_start
-  Plan { term: term_range, rotation: counts, holidays, snow, own_counts, items, dated_lines }
+  Plan { term: term_range, rotation: counts, holidays, snow, own_counts, items, ignorable_lines }
 }
 
 fn date_rule(entry: Entry) -> DateRule? {
@@ -155,15 +160,15 @@ fn date_rule(entry: Entry) -> DateRule? {
   }
 }
 
-fn without_mark(input: [u8]) -> [u8] {
-  // Just one mark is skipped, and only at the very start.
+fn without_byte_order_mark(input: [u8]) -> [u8] {
+  // Just one byte-order mark is skipped, and only at the very start.
   claim result == if input is [0xef, 0xbb, 0xbf, ..] { input[3..] } else { input }
 
   input.strip_prefix(byte_order_mark) else input
 }
 
 // A byte-order mark in front of a plan changes nothing, not even the line number in a refusal.
-pub proof fn leading_mark_changes_nothing(plain: [u8], marked: [u8]) {
+pub proof fn byte_order_mark_changes_nothing(plain: [u8], marked: [u8]) {
   require marked == [0xef, 0xbb, 0xbf] + plain, plain is not [0xef, 0xbb, 0xbf, ..]
 
   claim if parse(plain) returns plan { parse(marked) returns same and same == plan }
