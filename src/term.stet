@@ -20,7 +20,7 @@ const friday = 5
 // Lists each Monday to Friday of the term, in order. A holiday beats snow on the same date.
 pub fn weekdays(term: DateRange, holidays: [DateRange], snow: [DateRange]) -> List<Weekday> {
   // Every weekday is listed, once and in order. Any other list would shift the rotation.
-  claim result.map(weekday => time.epoch_day(weekday.date)) == term.days().filter(is_weekday)
+  claim result.map(weekday => weekday.date.day_number()) == term.days().filter(is_weekday)
 
   // Only the term's weekdays are listed, and each has the mark that the ranges give it.
   claim every weekday in result {
@@ -88,14 +88,15 @@ fn covered_dates(term: DateRange, ranges: [DateRange]) -> List<Bool> {
   covered
 }
 
-// In claims, a day is a count of days from 1970-01-01. These are the range's days, in order.
+// In claims, a day is a date's `day_number()`, which counts from 1970-01-01. These are the range's
+// days, in order.
 pub spec fn DateRange.days(self) -> List<Int> {
-  range_list(time.epoch_day(@first), time.epoch_day(@last) + 1)
+  range_list(@first.day_number(), @last.day_number() + 1)
 }
 
 // R1: weeks are counted from Monday 1900-01-01.
 pub spec fn is_weekday(day: Int) -> Bool {
-  (day - time.epoch_day(Date { year: 1900, month: 1, day: 1 })).floor_mod(7) < 5
+  (day - Date { year: 1900, month: 1, day: 1 }.day_number()).floor_mod(7) < 5
 }
 
 pub spec fn is_covered(ranges: [DateRange], day: Int) -> Bool {

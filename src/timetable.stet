@@ -12,7 +12,7 @@ pub data Turn { date: Date, rotation_day: Int, periods: PeriodCount, is_snow: Bo
 
 pub fn list_turns(plan: Plan) -> List<Turn> {
   // R2: exactly the right dates take a turn, in order.
-  claim result.map(turn => time.epoch_day(turn.date)) == turn_days(plan)
+  claim result.map(turn => turn.date.day_number()) == turn_days(plan)
 
   // R3, R4 and R12: the turns go round the rotation. Unless it snows, each has its date's own count
   // of periods, or else its rotation day's.
@@ -52,7 +52,7 @@ pub spec fn turn_days(plan: Plan) -> List<Int> {
 spec fn follows_rotation(plan: Plan, turns: [Turn]) -> Bool {
   every i, turn in turns {
     turn.rotation_day == 1 + i % plan.rotation.size
-      and turn.is_snow == term.is_covered(plan.snow, time.epoch_day(turn.date))
+      and turn.is_snow == term.is_covered(plan.snow, turn.date.day_number())
       and turn.periods == if turn.is_snow { 0 } else { count_given(plan, turn) }
   }
 }

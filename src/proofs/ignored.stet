@@ -6,8 +6,8 @@ proof fn open_date_takes_a_turn(plan: Plan, date: Date) {
   require is_school_open(plan, date)
   claim any turn in list_turns(plan) { turn.date == date }
 
-  day = time.epoch_day(date)
-  prove plan.term.days()[day - time.epoch_day(plan.term.first)] == day
+  day = date.day_number()
+  prove plan.term.days()[day - plan.term.first.day_number()] == day
   prove turn_days(plan).has(day)
 }
 
