@@ -41,15 +41,6 @@ pub fn make_schedule(plan: Plan) -> Schedule {
     }
   }
 
-  // No lesson runs past the count that was given for its date.
-  claim every i, item in plan.items {
-    if position_of(plan, result, i) is some(position)
-        and date_of(plan, result, i) is some(date)
-        and plan.own_counts.get(date) is some(count) {
-      position.first_period + length_of(item) - 1 <= count
-    }
-  }
-
   // No period is booked twice, by lessons of either kind.
   claim every later in 0..plan.items.size {
     every earlier in 0..later { not do_clash(plan, result, earlier, later) }

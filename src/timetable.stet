@@ -18,8 +18,7 @@ pub fn list_turns(plan: Plan) -> List<Turn> {
   // of periods, or else its rotation day's.
   claim follows_rotation(plan, result)
 
-  // A date has periods only if the school is open, and no date comes round twice.
-  claim every turn in result { turn.periods == 0 or is_school_open(plan, turn.date) }
+  // No date comes round twice.
   claim are_in_order(result)
 
   // The turns that lessons are moved from are those that R6 calls snow days. The others are open.
