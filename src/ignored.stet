@@ -3,7 +3,7 @@ part proofs/ignored
 
 import time { Date }
 import ./plan { DateRule, Item, Plan }
-import ./requests { fixed_lessons, held_until, list_requests, ordinary_needs, target_for }
+import ./requests { fixed_lessons, held_until, list_requests, ordinary_requests, target_for }
 import ./schedule { make_schedule }
 import ./term { DateRange }
 import ./timetable { Turn, is_school_open, list_turns, turn_days }

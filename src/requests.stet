@@ -11,10 +11,16 @@ pub data Requests { ordinary: List<Request>, fixed: List<FixedRequest> }
 pub fn list_requests(items: [Item], turns: [Turn]) -> Requests {
   proved require are_in_order(turns)
 
+  // What the requests mean, in dates. The claims on where lessons go rest on this.
   claim result.ordinary.size == count_ordinary(items) and result.fixed.size == count_fixed(items)
   claim every i in 0..items.size { is_requested(items, turns, result, i) }
-  claim needs_of(result.ordinary) == ordinary_needs(items, turns)
+
+  // The same requests as whole lists. The proofs that certain lines change nothing need this form,
+  // since they compare two plans, in which one lesson may have different indexes.
+  claim result.ordinary == ordinary_requests(items, turns)
   claim result.fixed == fixed_lessons(items).map(line => fixed_request(turns, line))
+
+  // `fixed.place` requires this.
   claim every request in result.fixed {
     if request.target is :after(at) { at < turns.size }
   }
@@ -64,20 +70,22 @@ pub spec fn is_past_waits(items: [Item], i: Int, date: Date) -> Bool {
   }
 }
 
-spec fn needs_of(requests: [Request]) -> List<(Int, Int)> {
-  requests.map(request => (Int(request.length), Int(request.not_before)))
-}
-
-// Each ordinary lesson's length, and the first turn that it may have.
-pub spec fn ordinary_needs(items: [Item], turns: [Turn]) -> List<(Int, Int)> {
+// Each ordinary lesson's request, which depends only on its length and the waits above it.
+pub spec fn ordinary_requests(items: [Item], turns: [Turn]) -> List<Request> {
   last = items.last() else return []
   above = items[..items.size - 1]
-  ordinary_needs(above, turns)
-    + if last is :lesson(lesson) { [(Int(lesson.length), held_until(above, turns))] } else { [] }
+  ordinary_requests(above, turns)
+    + if last is :lesson(lesson) {
+      [Request { length: lesson.length, not_before: held_until(above, turns) }]
+    } else {
+      []
+    }
 }
 
 // How many of the first turns are before one of these waits.
 pub spec fn held_until(items: [Item], turns: [Turn]) -> Int {
+  claim 0 <= result <= turns.size
+
   last = items.last() else return 0
   before = held_until(items[..items.size - 1], turns)
   if last is :wait(date) { max(before, turns.count(turn => turn.date < date)) } else { before }

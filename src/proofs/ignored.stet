@@ -55,7 +55,7 @@ proof fn same_turns(plan: Plan, other: Plan) {
 proof fn early_waits_hold_nothing(plan: Plan, items: [Item], turns: [Turn]) {
   require every turn in turns { plan.term.first <= turn.date }
   claim 0 <= held_until(items, turns) == held_until(heeded_items(plan, items), turns)
-  claim ordinary_needs(items, turns) == ordinary_needs(heeded_items(plan, items), turns)
+  claim ordinary_requests(items, turns) == ordinary_requests(heeded_items(plan, items), turns)
   claim fixed_lessons(items) == fixed_lessons(heeded_items(plan, items))
 
   if not items.is_empty() {
