@@ -2,7 +2,7 @@
 // knows a date only by the index of its turn, which has `periods[turn_index]` periods.
 part proofs/fixed
 
-import ./placement { Length, PeriodCount, Position }
+import ./placement { Length, PeriodCount, Position, is_later }
 
 // Where a fixed lesson may go. A number is the index of its own date's turn.
 pub type Target =
@@ -136,8 +136,7 @@ pub spec fn is_earliest(
     and every turn_index: Int, first: Int {
       if is_open(periods, lessons, positions, i, turn_index, first) {
         positions[i] is some(position)
-          and (turn_index > position.turn_index
-            or (turn_index == position.turn_index and first >= position.first_period))
+          and not is_later(position.turn_index, position.first_period, turn_index, first)
       }
     }
 }

@@ -10,9 +10,19 @@ pub data Position { turn_index: Int, first_period: Int }
 
 pub fn Position.last_period(self, length: Length) -> Int { @first_period + length - 1 }
 
+// This is kept apart from `begins_after`, which checks it, so that one slip can't change both.
 fn Position.is_after(self, other: Position) -> Bool {
   @turn_index > other.turn_index
     or (@turn_index == other.turn_index and @first_period > other.first_period)
+}
+
+// The order of periods, for all claims: whether the first period is strictly later than the other.
+pub spec fn is_later(turn_index: Int, period: Int, other_index: Int, other_period: Int) -> Bool {
+  (turn_index, period) > (other_index, other_period)
+}
+
+pub spec fn begins_after(position: Position, other: Position) -> Bool {
+  is_later(position.turn_index, position.first_period, other.turn_index, other.first_period)
 }
 
 // What a lesson needs. `not_before` is the first turn that it may have, and may be past the last.
@@ -41,8 +51,7 @@ pub fn place(
     every turn_index: Int, first: Int {
       if fits(periods, reserved, lessons[i], turn_index, first)
           and follows_previous(result, lessons, i, turn_index, first) {
-        turn_index > position.turn_index
-          or (turn_index == position.turn_index and first >= position.first_period)
+        not is_later(position.turn_index, position.first_period, turn_index, first)
       }
     }
   }
@@ -107,9 +116,8 @@ spec fn follows_previous(
 ) -> Bool {
   if lesson == 0 { return true }
   previous = positions[lesson - 1]
-  turn_index > previous.turn_index
-    or (turn_index == previous.turn_index
-      and period >= previous.first_period + lessons[lesson - 1].length)
+  previous_end = previous.first_period + lessons[lesson - 1].length - 1
+  is_later(turn_index, period, previous.turn_index, previous_end)
 }
 
 // Counts those of the first `listed` lessons that are unplaced or begin after `deadline`.
@@ -133,10 +141,6 @@ pub spec fn is_in_order(positions: [Position]) -> Bool {
 pub spec fn is_late(positions: [Position], i: Int, deadline: Position) -> Bool {
   position = positions.get(i) else return true
   begins_after(position, deadline)
-}
-
-pub spec fn begins_after(position: Position, other: Position) -> Bool {
-  (position.turn_index, position.first_period) > (other.turn_index, other.first_period)
 }
 
 pub data Totals { used: Int, skipped: Int, free: Int }
@@ -253,7 +257,6 @@ pub spec fn is_free(
 // Whether some ordinary lesson begins after this period.
 spec fn has_later_lesson(positions: [Position], turn_index: Int, period: Int) -> Bool {
   any position in positions {
-    position.turn_index > turn_index
-      or (position.turn_index == turn_index and position.first_period > period)
+    is_later(position.turn_index, position.first_period, turn_index, period)
   }
 }

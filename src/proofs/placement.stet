@@ -1,10 +1,6 @@
 // Why the sums in `totals` and `count_behind` are the counts that R8 and R11 ask for.
 part of placement
 
-spec fn is_up_to(turn_index: Int, period: Int, end_index: Int, end_period: Int) -> Bool {
-  turn_index < end_index or (turn_index == end_index and period <= end_period)
-}
-
 // If two tests share out the periods that pass a third, their counts add up to its count.
 proof fn counts_add_up(
   periods: [PeriodCount],
@@ -51,7 +47,7 @@ proof fn count_up_to(periods: [PeriodCount], end_index: Int, end_period: Int) {
   require 0 <= end_index < periods.size, 0 <= end_period <= periods[end_index]
   claim count_periods(
     periods,
-    (turn_index, period) => is_up_to(turn_index, period, end_index, end_period),
+    (turn_index, period) => not is_later(turn_index, period, end_index, end_period),
   ) == periods[..end_index].sum() + end_period
 
   previous_size = periods.get(end_index - 1) else 0
@@ -59,8 +55,8 @@ proof fn count_up_to(periods: [PeriodCount], end_index: Int, end_period: Int) {
   count_run(periods, end_index, 0, end_period)
   counts_add_up(
     periods,
-    (turn_index, period) => is_up_to(turn_index, period, end_index, end_period),
-    (turn_index, period) => is_up_to(turn_index, period, end_index - 1, previous_size),
+    (turn_index, period) => not is_later(turn_index, period, end_index, end_period),
+    (turn_index, period) => not is_later(turn_index, period, end_index - 1, previous_size),
     (turn_index, period) => turn_index == end_index and 0 < period <= end_period,
   )
 }
@@ -175,12 +171,12 @@ proof fn count_free(
   counts_add_up(
     periods,
     (_, _) => true,
-    (turn_index, period) => is_up_to(turn_index, period, end_index, end_period),
-    (turn_index, period) => not is_up_to(turn_index, period, end_index, end_period),
+    (turn_index, period) => not is_later(turn_index, period, end_index, end_period),
+    (turn_index, period) => is_later(turn_index, period, end_index, end_period),
   )
   counts_add_up(
     periods,
-    (turn_index, period) => not is_up_to(turn_index, period, end_index, end_period),
+    (turn_index, period) => is_later(turn_index, period, end_index, end_period),
     (turn_index, period) => turn_index >= end_index + 1
       and is_reserved(reserved, turn_index, period),
     (turn_index, period) => is_free(reserved, lessons, positions, turn_index, period),
