@@ -17,7 +17,7 @@ pub fn list_requests(items: [Item], turns: [Turn]) -> Requests {
 
   // The same requests as whole lists. The proofs that certain lines change nothing need this form,
   // since they compare two plans, in which one lesson may have different indexes.
-  claim result.ordinary == ordinary_requests(items, turns)
+  claim as_spec(result.ordinary) == ordinary_requests(items, turns)
   claim result.fixed == fixed_lessons(items).map(line => fixed_request(turns, line))
 
   // `fixed.place` requires this.
@@ -70,13 +70,20 @@ pub spec fn is_past_waits(items: [Item], i: Int, date: Date) -> Bool {
   }
 }
 
+// A Request as a spec function builds it, whose numbers have no limits to prove.
+pub spec data SpecRequest { length: Int, not_before: Int }
+
+spec fn as_spec(requests: [Request]) -> List<SpecRequest> {
+  requests.map(request => SpecRequest { length: request.length, not_before: request.not_before })
+}
+
 // Each ordinary lesson's request, which depends only on its length and the waits above it.
-pub spec fn ordinary_requests(items: [Item], turns: [Turn]) -> List<Request> {
+pub spec fn ordinary_requests(items: [Item], turns: [Turn]) -> List<SpecRequest> {
   last = items.last() else return []
   above = items[..items.size - 1]
   ordinary_requests(above, turns)
     + if last is :lesson(lesson) {
-      [Request { length: lesson.length, not_before: held_until(above, turns) }]
+      [SpecRequest { length: lesson.length, not_before: held_until(above, turns) }]
     } else {
       []
     }
@@ -84,8 +91,6 @@ pub spec fn ordinary_requests(items: [Item], turns: [Turn]) -> List<Request> {
 
 // How many of the first turns are before one of these waits.
 pub spec fn held_until(items: [Item], turns: [Turn]) -> Int {
-  claim 0 <= result <= turns.size
-
   last = items.last() else return 0
   before = held_until(items[..items.size - 1], turns)
   if last is :wait(date) { max(before, turns.count(turn => turn.date < date)) } else { before }
