@@ -119,4 +119,6 @@ pub proof fn only_fixed_lines_matter(plan: Plan, other: Plan) {
 
   claim make_schedule(other).turns == make_schedule(plan).turns
   claim make_schedule(other).fixed == make_schedule(plan).fixed
+
+  items_change_no_turn(plan, other)
 }

@@ -1,4 +1,4 @@
-// Why no two of a plan's lessons share a period.
+// Why no two of a plan's lessons share a period, and why the turns don't depend on the lessons.
 part of schedule
 
 // Of any two fixed lessons, the one that's placed second keeps clear of the other. Without this,
@@ -32,4 +32,16 @@ proof fn counts_rise(items: [Item]) {
           <= count_fixed(items[..later])
     }
   }
+}
+
+proof fn items_change_no_turn(plan: Plan, other: Plan) {
+  require other.term == plan.term and other.rotation == plan.rotation
+  require other.holidays == plan.holidays and other.snow == plan.snow
+  require other.own_counts == plan.own_counts
+  claim list_turns(other) == list_turns(plan)
+
+  prove timetable.turn_days(other) == timetable.turn_days(plan)
+  prove every i, turn in list_turns(plan) { list_turns(other)[i].rotation_day == turn.rotation_day }
+  prove every i, turn in list_turns(plan) { list_turns(other)[i].date == turn.date }
+  prove every i, turn in list_turns(plan) { list_turns(other)[i].is_snow == turn.is_snow }
 }
