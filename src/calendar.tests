@@ -1,18 +1,23 @@
 // Compares whole calendars with the slow model's.
 import random { Rng }
-import ./model { Case, ModelDate, ModelItem, ModelLesson, Span, model_dates }
+import ./model { Case, ModelLesson, ModelLine, ModelRange }
 
 fn topic(number: Int, length: Int) -> ModelLesson {
   ModelLesson { length, title: "Topic {number}" }
 }
 
-fn topics(lengths: [Int]) -> List<ModelItem> {
-  List.filled_by(lengths.size, i => ModelItem.lesson(topic(i, lengths[i])))
+fn topics(lengths: [Int]) -> List<ModelLine> {
+  List.filled_by(lengths.size, i => ModelLine.lesson(topic(i, lengths[i])))
 }
 
-fn expect_agreement(case: Case, dates: [ModelDate]) {
-  input = case.input(dates)
-  expect report(plan.parse(input)) == case.expected_output(dates, input.lines())
+fn range(first: Str, last: Str) -> ModelRange { ModelRange { first, last } }
+
+fn dates_between(first: Str, last: Str) -> List<Text> {
+  range(first, last).dates().map(date => date.text)
+}
+
+fn expect_model_calendar(case: Case) {
+  expect report(plan.parse(case.input())) == case.expected_output()
 }
 
 // These are small, so that terms, holidays and snow often overlap.
@@ -29,71 +34,86 @@ test "a short term matches the model" (
   snow: List<(Offset, ExtraDays)>,
   doubles: List<Bool>,
 ) {
-  case = Case {
-    term: Span { first: min(ends.0, ends.1), last: max(ends.0, ends.1) },
-    rotation: rotation.map(count => Int(count)),
-    holidays: holidays.map(((first, extra)) => Span { first, last: first + extra }),
-    snow: snow.map(((first, extra)) => Span { first, last: first + extra }),
-    items: topics(doubles.map(is_double => if is_double { 2 } else { 1 })),
-  }
-
   // From the middle of February, so that terms cross the leap day.
-  expect_agreement(case, model_dates(year, year)[44..])
+  dates = dates_between("{year}-02-14", "{year}-03-31")
+  var lines = topics(doubles.map(is_double => if is_double { 2 } else { 1 }))
+  for (at, extra) in holidays { lines.push(:holiday(range(dates[at], dates[at + extra]))) }
+  for (at, extra) in snow { lines.push(:snow(range(dates[at], dates[at + extra]))) }
+
+  term = range(dates[min(ends.0, ends.1)], dates[max(ends.0, ends.1)])
+  expect_model_calendar(Case { term, rotation: rotation.map(count => Int(count)), lines })
 }
 
-// The term leaves out a few dates at each end, so that some lines name a date outside it.
-fn draw_case(edit rng: Rng, dates: [ModelDate]) -> Case {
-  var holidays = List<Span>(), snow = List<Span>(), items = List<ModelItem>()
-  for day in 0..dates.size {
-    if rng.below(8) == 0 { holidays.push(Span { first: day, last: day }) }
-    if rng.below(4) == 0 { snow.push(Span { first: day, last: day }) }
+// Each weekday is open, a holiday, snow or both.
+test "every marking of one week matches the model" {
+  term = range("1900-01-01", "1900-01-07")
+  weekdays = dates_between("1900-01-01", "1900-01-05")
+  for marking in 0..4.pow(5) {
+    var lines = topics([1, 2, 2, 1])
+    for i, date in weekdays {
+      marks = marking / 4.pow(i) % 4
+      if marks % 2 == 1 { lines.push(:holiday(range(date, date))) }
+      if marks >= 2 { lines.push(:snow(range(date, date))) }
+    }
+
+    expect_model_calendar(Case { term, rotation: [1, 3, 0], lines })
+  }
+}
+
+// These are few, so that drawn lines often name the same one, yet they have two weekends and a leap
+// day.
+const crowded_dates = dates_between("2024-02-20", "2024-03-08")
+
+fn draw_date(edit rng: Rng) -> Text { crowded_dates[rng.below(crowded_dates.size)] }
+
+fn draw_crowded_case(edit rng: Rng) -> Case {
+  var lines = List<ModelLine>()
+  for date in crowded_dates {
+    if rng.below(8) == 0 { lines.push(:holiday(range(date, date))) }
+    if rng.below(4) == 0 { lines.push(:snow(range(date, date))) }
   }
 
   for i in 0..rng.below(30) {
-    date = dates[rng.below(dates.size)].text
+    date = draw_date(edit rng)
     lesson = topic(i, 1 + rng.below(2))
-    items.push(match rng.below(8) {
+    lines.push(match rng.below(8) {
       0 => :wait(date)
       1..=4 => :fixed(date, lesson)
       else => :lesson(lesson)
     })
   }
 
-  term = Span { first: rng.below(4), last: dates.size - 1 - rng.below(4) }
+  rng.shuffle(edit lines)
+
+  // The term leaves out a few dates at each end, so that some lines name a date outside it.
+  term = range(crowded_dates[rng.below(4)], crowded_dates[crowded_dates.size - 1 - rng.below(4)])
   rotation = List.filled_by(1 + rng.below(4), _ => [0, 1, 1, 2, 2, 3, 4, 12][rng.below(8)])
-  Case { term, rotation, holidays, snow, items }
+  Case { term, rotation, lines }
 }
 
-test "a crowded term with lessons tied to dates matches the model" (seed: u32) {
-  var rng = random.new(seed)
-  dates = model_dates(2024, 2024)[50..68]
-  for _ in 0..20 { expect_agreement(draw_case(edit rng, dates), dates) }
-}
-
-// There are few dates, so lines often name the same one, a date off or a fixed lesson's.
-fn draw_case_with_counts(edit rng: Rng, dates: [ModelDate]) -> Case {
-  var case = draw_case(edit rng, dates)
+fn add_drawn_counts(edit rng: Rng, edit case: Case) {
   for _ in 0..=rng.below(20) {
     count = [0, 0, 1, 1, 2, 3, 5, 12][rng.below(8)]
-    case.periods_lines.push((dates[rng.below(dates.size)].text, count))
+    case.lines.push(:periods(draw_date(edit rng), count))
   }
-
-  case
 }
 
-test "a crowded term whose dates have their own counts matches the model" (seed: u32) {
+test "a crowded term matches the model, with and without periods lines" (seed: u32) {
   var rng = random.new(seed)
-  dates = model_dates(2024, 2024)[50..68]
   for _ in 0..20 {
-    expect_agreement(draw_case_with_counts(edit rng, dates), dates)
+    var case = draw_crowded_case(edit rng)
+    expect_model_calendar(case)
+    add_drawn_counts(edit rng, edit case)
+    expect_model_calendar(case)
   }
 }
 
 // The next three tests use neither the model nor the rule for which lines get a warning.
 fn draw_shuffled_lines(seed: u32) -> List<Text> {
   var rng = random.new(seed)
-  dates = model_dates(2024, 2024)[50..68]
-  var lines = draw_case_with_counts(edit rng, dates).input(dates).lines().map(line => "{line}")
+  var case = draw_crowded_case(edit rng)
+  add_drawn_counts(edit rng, edit case)
+  var lines = case.input().lines().map(line => "{line}")
   rng.shuffle(edit lines)
   lines
 }
@@ -134,26 +154,11 @@ test "no line is lost in silence to a mistyped year" (seed: u32) {
 
 test "the last count for a date is either used or warned of, and never both" (seed: u32) {
   lines = draw_shuffled_lines(seed) + [""]
-  for date in model_dates(2024, 2024)[49..69] {
-    fewest = answer_with(lines, lines.size - 1, "periods {date.text} 0")
-    most = answer_with(lines, lines.size - 1, "periods {date.text} 12")
+
+  // These are the crowded dates, and one more at each end that's never in the term.
+  for date in dates_between("2024-02-19", "2024-03-09") {
+    fewest = answer_with(lines, lines.size - 1, "periods {date} 0")
+    most = answer_with(lines, lines.size - 1, "periods {date} 12")
     expect fewest.contains("ignored line {lines.size}\n") == (fewest == most)
-  }
-}
-
-// Each weekday is open, a holiday, snow or both.
-test "every marking of one week matches the model" {
-  dates = model_dates(1900, 1900)
-  for marking in 0..4.pow(5) {
-    var holidays = List<Span>(), snow = List<Span>()
-    for day in 0..5 {
-      marks = marking / 4.pow(day) % 4
-      if marks % 2 == 1 { holidays.push(Span { first: day, last: day }) }
-      if marks >= 2 { snow.push(Span { first: day, last: day }) }
-    }
-
-    week = Span { first: 0, last: 6 }
-    case = Case { term: week, rotation: [1, 3, 0], holidays, snow, items: topics([1, 2, 2, 1]) }
-    expect_agreement(case, dates)
   }
 }

@@ -1,6 +1,7 @@
 // A slow model of the calendar that's written from SPEC.md. It has its own dates, and calls none of
 // the program's code.
 
+// The model keeps every date as its text, which sorts as dates do.
 pub data ModelDate { text: Text, is_weekday: Bool }
 
 pub fn month_size(year: Int, month: Int) -> Int {
@@ -8,7 +9,7 @@ pub fn month_size(year: Int, month: Int) -> Int {
   [31, if is_leap { 29 } else { 28 }, 31, 30, 31, 30, 31, 31, 30, 31, 30, 31][month - 1]
 }
 
-// Every date of these years, with its weekday counted from Monday 1900-01-01.
+// R1: every date of these years, with its weekday counted from Monday 1900-01-01.
 pub fn model_dates(first_year: Int, last_year: Int) -> List<ModelDate> {
   var dates = List<ModelDate>(), elapsed = 0
   for year in 1900..=last_year {
@@ -28,66 +29,111 @@ pub fn model_dates(first_year: Int, last_year: Int) -> List<ModelDate> {
   dates
 }
 
-// A case's dates are indexes into a list of ModelDates.
-pub data Span { first: Int, last: Int }
+// Both ends are included.
+pub data ModelRange { first: Text, last: Text }
+
+fn ModelRange.has(self, date: Str) -> Bool { @first <= date <= @last }
+
+pub fn ModelRange.dates(self) -> List<ModelDate> {
+  model_dates(year_of(@first), year_of(@last)).filter(date => @has(date.text))
+}
+
+fn year_of(date: Str) -> Int { date[..4].to_int() else panic("a date begins with its year") }
 
 pub data ModelLesson { length: Int, title: Text }
 
-// The dates in these may be far from the term, so they're kept as text, which sorts as they do.
-pub type ModelItem = lesson(ModelLesson) | fixed(Text, ModelLesson) | wait(Text)
+pub type ModelLine =
+  | holiday(ModelRange)
+  | snow(ModelRange)
+  | lesson(ModelLesson)
+  | fixed(Text, ModelLesson)
+  | wait(Text)
+  | periods(Text, Int)
+  | other  // a blank line, a comment, or the start, end or rotation
 
-pub data Case {
-  term: Span,
-  rotation: List<Int>,
-  holidays: List<Span>,
-  snow: List<Span>,
-  items: List<ModelItem>,
-  periods_lines: List<(Text, Int)> = [],
-}
+// A plan that's accepted. `lines[i]` is line i + 1 of its input.
+pub data Case { term: ModelRange, rotation: List<Int>, lines: List<ModelLine> }
 
-pub fn Case.input(self, dates: [ModelDate]) -> Text {
-  var text = "start {dates[@term.first].text}\nend {dates[@term.last].text}\n"
-  for span in @snow {
-    text += "snow {dates[span.first].text} {dates[span.last].text}\n"
-  }
-
-  for item in @items {
-    text += match item {
+// The term and the rotation come last, so that the other lines keep their numbers.
+pub fn Case.input(self) -> Text {
+  var text = ""
+  for line in @lines {
+    text += match line {
+      :holiday(range) => "holiday {range.first} {range.last}\n"
+      :snow(range) => "snow {range.first} {range.last}\n"
       :lesson(lesson) => "lesson {lesson.length} {lesson.title}\n"
       :fixed(date, lesson) => "fixed {date} {lesson.length} {lesson.title}\n"
       :wait(date) => "wait {date}\n"
+      :periods(date, count) => "periods {date} {count}\n"
+      :other => "\n"
     }
   }
 
-  for span in @holidays {
-    text += "holiday {dates[span.first].text} {dates[span.last].text}\n"
-  }
-
-  for (date, count) in @periods_lines { text += "periods {date} {count}\n" }
-
-  text += "rotation"
+  text += "start {@term.first}\nend {@term.last}\nrotation"
   for count in @rotation { text += " {count}" }
   text
 }
 
+pub fn Case.expected_output(self) -> Text {
+  kinds = @date_kinds()
+  var diary = Diary { slots: @slots(kinds), places: List.filled(@lines.size, none) }
+  diary.place_fixed(@lines)
+  diary.move_from_snow(@lines, kinds)
+  diary.place_ordinary(@lines)
+
+  diary.lesson_lines(@lines)
+    + diary.moved_and_behind_lines(@lines, kinds)
+    + @ignored_lines(kinds)
+    + diary.totals_line()
+}
+
+type DateKind = weekend | holiday | snow | open
+
+// The term's dates, in order. A date outside the term has no entry.
+type DateKinds = Map<Text, DateKind>
+
+// R2 and R5: a weekend beats any mark, and a holiday beats snow.
+fn Case.date_kinds(self) -> DateKinds {
+  var kinds = Map<Text, DateKind>()
+  for date in @term.dates() {
+    kinds[date.text] = if not date.is_weekday {
+      :weekend
+    } else if @lines.any(line => line is :holiday(range) and range.has(date.text)) {
+      :holiday
+    } else if @lines.any(line => line is :snow(range) and range.has(date.text)) {
+      :snow
+    } else {
+      :open
+    }
+  }
+
+  kinds
+}
+
 data Slot { date: Text, day: Int, period: Int, is_occupied: Bool = false }
 
-// Every period of the term, in order.
-fn Case.slots(self, dates: [ModelDate]) -> List<Slot> {
+// R2 to R4, R12 and R13: every period of the term, in order.
+fn Case.slots(self, kinds: DateKinds) -> List<Slot> {
   var slots = List<Slot>(), day = 0
-  for i in @term.first..=@term.last {
-    if not dates[i].is_weekday or @holidays.any(span => span.first <= i <= span.last) { continue }
+  for date, kind in kinds {
+    if kind is :weekend | :holiday { continue }
     day = if day == @rotation.size { 1 } else { day + 1 }
-    if @snow.any(span => span.first <= i <= span.last) { continue }
+    if kind is :snow { continue }
     var count = @rotation[day - 1]
-    for (date, given) in @periods_lines {
-      if date == dates[i].text { count = given }
+    for line in @lines {
+      if line is :periods(named, given) and named == date { count = given }
     }
 
-    for period in 1..=count { slots.push(Slot { date: dates[i].text, day, period }) }
+    for period in 1..=count { slots.push(Slot { date, day, period }) }
   }
 
   slots
+}
+
+data Diary {
+  slots: List<Slot>,
+  places: List<Int?>,     // For each line, the index of its lesson's first slot, if it has one.
+  ordinary_end: Int = 0,  // The index just past the last ordinary lesson's slots.
 }
 
 // Occupies the earliest `length` consecutive empty slots on one date, and returns the first's
@@ -105,95 +151,92 @@ fn occupy(edit slots: List<Slot>, length: Int, is_allowed: fn(Int, Str) -> Bool)
   none
 }
 
-fn lesson_line(slots: [Slot], lesson: ModelLesson, place: Int?) -> Text {
-  at = place else return "unplaced {lesson.title}\n"
-  first = slots[at]
-  last = slots[at + lesson.length - 1]
-  "{first.date} D{first.day} {first.period}-{last.period} {lesson.title}\n"
-}
-
-fn Case.is_snow_day(self, dates: [ModelDate], text: Str) -> Bool {
-  i = dates.find_where(date => date.text == text) else return false
-  dates[i].is_weekday
-    and @term.first <= i <= @term.last
-    and @snow.any(span => span.first <= i <= span.last)
-    and not @holidays.any(span => span.first <= i <= span.last)
-}
-
-fn Case.is_open(self, dates: [ModelDate], text: Str) -> Bool {
-  i = dates.find_where(date => date.text == text) else return false
-  dates[i].is_weekday
-    and @term.first <= i <= @term.last
-    and not @snow.any(span => span.first <= i <= span.last)
-    and not @holidays.any(span => span.first <= i <= span.last)
-}
-
-fn Case.is_ignored(self, dates: [ModelDate], line: Str) -> Bool {
-  term = dates[@term.first..@term.last + 1]
-  fields = line.words().list()
-  match fields {
-    ["holiday" | "snow", first, ..] => {
-      not term.any(date => first <= date.text <= fields[fields.size - 1])
-    }
-    ["wait", date] => date < term[0].text
-    ["periods", date, _] => not @is_open(dates, date)
-    else => false
+// R6's first round, and R9.
+fn Diary.place_fixed(edit self, lines: [ModelLine]) {
+  for i, line in lines {
+    :fixed(own, lesson) = line else continue
+    @places[i] = occupy(edit @slots, lesson.length, (_, date) => date == own)
   }
 }
 
-// `lines` are those of the input that the case came from, since a warning may name one.
-pub fn Case.expected_output(self, dates: [ModelDate], lines: [Str]) -> Text {
-  // Each item's place is the index of its first slot.
-  var slots = @slots(dates), places: List<Int?> = List.filled(@items.size, none)
-  for i, item in @items {
-    :fixed(own, lesson) = item else continue
-    places[i] = occupy(edit slots, lesson.length, (_, date) => date == own)
-  }
-
-  for i, item in @items {
-    if item is :fixed(own, lesson) and @is_snow_day(dates, own) {
-      places[i] = occupy(edit slots, lesson.length, (_, date) => date > own)
+// R6's second round.
+fn Diary.move_from_snow(edit self, lines: [ModelLine], kinds: DateKinds) {
+  for i, line in lines {
+    if line is :fixed(own, lesson) and kinds.get(own) is some(:snow) {
+      @places[i] = occupy(edit @slots, lesson.length, (_, date) => date > own)
     }
   }
+}
 
-  var end = 0  // Just past the last ordinary lesson.
-  for i, item in @items {
-    :lesson(lesson) = item else continue
-    first = occupy(edit slots, lesson.length, (at, date) => {
-      at >= end and not @items[..i].any(above => above is :wait(wait) and date < wait)
+// R6's third round, and R7.
+fn Diary.place_ordinary(edit self, lines: [ModelLine]) {
+  for i, line in lines {
+    :lesson(lesson) = line else continue
+    first = occupy(edit @slots, lesson.length, (at, date) => {
+      at >= @ordinary_end and not lines[..i].any(above => above is :wait(wait) and date < wait)
     }) else break
 
-    places[i] = first
-    end = first + lesson.length
+    @places[i] = first
+    @ordinary_end = first + lesson.length
   }
+}
 
+fn Diary.lesson_lines(self, lines: [ModelLine]) -> Text {
   var output = ""
-  for i, item in @items {
-    if item is :lesson(lesson) | :fixed(_, lesson) {
-      output += lesson_line(slots, lesson, places[i])
+  for i, line in lines {
+    :lesson(lesson) | :fixed(_, lesson) = line else continue
+    if @places[i] is some(at) {
+      first = @slots[at]
+      last = @slots[at + lesson.length - 1]
+      output += "{first.date} D{first.day} {first.period}-{last.period} {lesson.title}\n"
+    } else {
+      output += "unplaced {lesson.title}\n"
     }
   }
 
-  for i, item in @items {
-    :fixed(own, lesson) = item else continue
-    at = places[i] else continue
-    if @is_snow_day(dates, own) { output += "moved {own} {lesson.title}\n" }
+  output
+}
+
+// R11.
+fn Diary.moved_and_behind_lines(self, lines: [ModelLine], kinds: DateKinds) -> Text {
+  var output = ""
+  for i, line in lines {
+    :fixed(own, lesson) = line else continue
+    at = @places[i] else continue
+    if kinds.get(own) is some(:snow) { output += "moved {own} {lesson.title}\n" }
     var behind = 0
     for above in 0..i {
-      is_taught = places[above] is some(taught) and taught < at
-      if @items[above] is :lesson(_) and not is_taught { behind += 1 }
+      is_taught = @places[above] is some(taught) and taught < at
+      if lines[above] is :lesson(_) and not is_taught { behind += 1 }
     }
 
     if behind > 0 { output += "behind {behind} {lesson.title}\n" }
   }
 
-  for index, line in lines {
-    if @is_ignored(dates, line) { output += "ignored line {index + 1}\n" }
+  output
+}
+
+// R14.
+fn Case.ignored_lines(self, kinds: DateKinds) -> Text {
+  var output = ""
+  for i, line in @lines {
+    is_ignored = match line {
+      :holiday(range) | :snow(range) => not kinds.any((date, _) => range.has(date))
+      :wait(date) => date < @term.first
+      :periods(date, _) => kinds.get(date) is not some(:open)
+      :lesson(_) | :fixed(_, _) | :other => false
+    }
+
+    if is_ignored { output += "ignored line {i + 1}\n" }
   }
 
-  // Each of the term's periods is counted once, so agreeing with this also tests P4.
-  used = slots.count(slot => slot.is_occupied)
-  skipped = slots[..end].count(slot => not slot.is_occupied)
-  free = slots[end..].count(slot => not slot.is_occupied)
-  output + "used {used} skipped {skipped} free {free}\n"
+  output
+}
+
+// R8. Each of the term's periods is counted once, so agreeing with this also tests P4.
+fn Diary.totals_line(self) -> Text {
+  used = @slots.count(slot => slot.is_occupied)
+  skipped = @slots[..@ordinary_end].count(slot => not slot.is_occupied)
+  free = @slots[@ordinary_end..].count(slot => not slot.is_occupied)
+  "used {used} skipped {skipped} free {free}\n"
 }

@@ -1,7 +1,7 @@
 // A slow model of the input format that's written from SPEC.md and NOTES.md. It works a byte at a
 // time, and calls neither the program's code nor the library's parsers that the program relies on.
 import server/scenarios { CommandResult }
-import ./model { Case, ModelDate, ModelItem, ModelLesson, Span }
+import ./model { Case, ModelLesson, ModelLine, ModelRange }
 
 fn split_lines(input: [u8]) -> List<List<u8>> {
   var lines = List<List<u8>>(), line = List<u8>()
@@ -38,7 +38,9 @@ fn is_valid_utf8(line: [u8]) -> Bool {
   true
 }
 
-// Where each field's first and last bytes are.
+// Where a field's first and last bytes are.
+data Span { first: Int, last: Int }
+
 fn find_fields(line: [u8]) -> List<Span> {
   var fields = List<Span>()
   for at, byte in line {
@@ -61,74 +63,57 @@ fn read_number(field: [u8], low: Int, high: Int) -> Int? {
   if number >= low { number } else { none }
 }
 
-fn read_year(date: [u8]) -> Int? { read_number(date[..4], 1900, 2199) }
-
 fn is_date(field: [u8]) -> Bool {
   field is [_, _, _, _, '-', _, _, '-', _, _]
-    and read_year(field) is some(year)
+    and read_number(field[..4], 1900, 2199) is some(year)
     and read_number(field[5..7], 1, 12) is some(month)
     and read_number(field[8..], 1, model.month_size(year, month)) is not none
 }
 
-// Dates are kept as text, which sorts as they do.
-data Reading {
-  start: Text? = none,
-  end: Text? = none,
-  rotation: List<Int> = [],
-  holidays: List<(Text, Text)> = [],
-  snow: List<(Text, Text)> = [],
-  items: List<ModelItem> = [],
-  periods_lines: List<(Text, Int)> = [],
-}
+// The lines that a plan has just one of.
+data Header { start: Text? = none, end: Text? = none, rotation: List<Int> = [] }
 
-// Returns false if the line is malformed.
-fn Reading.add_line(edit self, line: [u8]) -> Bool {
-  if not is_valid_utf8(line) or line.any(byte => byte == '\r') { return false }
+// Returns none if the line is malformed. A start, an end or a rotation is kept in `header`.
+fn read_line(line: [u8], edit header: Header) -> ModelLine? {
+  if not is_valid_utf8(line) or line.any(byte => byte == '\r') { return none }
   for char in line.utf8_lossy().chars {
-    if Int(char) is 0x0b | 0x0c | 0x85 | 0x2028 | 0x2029 { return false }
+    if Int(char) is 0x0b | 0x0c | 0x85 | 0x2028 | 0x2029 { return none }
   }
 
   spans = find_fields(line)
-  if spans.is_empty() or line[spans[0].first] == '#' { return true }
+  if spans.is_empty() or line[spans[0].first] == '#' { return :other }
 
   fields = spans.map(span => line[span.first..span.last + 1].utf8_lossy())
   match fields {
-    ["start", date] if is_date(date) and @start is none => @start = date
-    ["end", date] if is_date(date) and @end is none => @end = date
-    ["rotation", _, ..] if fields[1..].size <= 30 and @rotation.is_empty() => {
-      for field in fields[1..] { @rotation.push(read_number(field, 0, 12) else return false) }
+    ["start", date] if is_date(date) and header.start is none => {
+      header.start = date
+      :other
+    }
+    ["end", date] if is_date(date) and header.end is none => {
+      header.end = date
+      :other
+    }
+    ["rotation", _, ..] if fields[1..].size <= 30 and header.rotation.is_empty() => {
+      for field in fields[1..] { header.rotation.push(try read_number(field, 0, 12)) }
+      :other
     }
     ["holiday" | "snow", first, ..] if fields.size <= 3 => {
       last = fields[fields.size - 1]
-      if not (is_date(first) and is_date(last) and first <= last) { return false }
-      if fields[0] == "snow" { @snow.push((first, last)) } else { @holidays.push((first, last)) }
+      if not (is_date(first) and is_date(last) and first <= last) { return none }
+      range = ModelRange { first, last }
+      if fields[0] == "snow" { :snow(range) } else { :holiday(range) }
     }
-    ["lesson", field, _, ..] => {
-      length = read_number(field, 1, 2) else return false
+    ["lesson", length, _, ..] => {
       title = line[spans[2].first..spans[spans.size - 1].last + 1].utf8_lossy()
-      @items.push(:lesson(ModelLesson { length, title }))
+      :lesson(ModelLesson { length: try read_number(length, 1, 2), title })
     }
-    ["fixed", date, field, _, ..] if is_date(date) => {
-      length = read_number(field, 1, 2) else return false
+    ["fixed", date, length, _, ..] if is_date(date) => {
       title = line[spans[3].first..spans[spans.size - 1].last + 1].utf8_lossy()
-      @items.push(:fixed(date, ModelLesson { length, title }))
+      :fixed(date, ModelLesson { length: try read_number(length, 1, 2), title })
     }
-    ["wait", date] if is_date(date) => @items.push(:wait(date))
-    ["periods", date, field] if is_date(date) => {
-      count = read_number(field, 0, 12) else return false
-      @periods_lines.push((date, count))
-    }
-    else => return false
-  }
-
-  true
-}
-
-// The part of `dates` that's in the range, which may be none of it.
-fn span_of(dates: [ModelDate], range: (Text, Text)) -> Span {
-  Span {
-    first: dates.count(date => date.text < range.0),
-    last: dates.count(date => date.text <= range.1) - 1,
+    ["wait", date] if is_date(date) => :wait(date)
+    ["periods", date, count] if is_date(date) => :periods(date, try read_number(count, 0, 12))
+    else => none
   }
 }
 
@@ -138,31 +123,18 @@ fn refusal(exit_code: Int, message: Str) -> CommandResult {
 
 // All that the command should print for this input, and its exit code.
 pub fn expected_run(input: [u8]) -> CommandResult {
-  var reading = Reading {}
+  var header = Header {}, lines = List<ModelLine>()
   skipped = if input is [0xef, 0xbb, 0xbf, ..] { 3 } else { 0 }
-  lines = split_lines(input[skipped..])
-  for index, line in lines {
-    if not reading.add_line(line) { return refusal(2, "malformed line {index + 1}") }
+  for index, bytes in split_lines(input[skipped..]) {
+    line = read_line(bytes, edit header) else return refusal(2, "malformed line {index + 1}")
+    lines.push(line)
   }
 
-  start = reading.start else return refusal(3, "missing start")
-  end = reading.end else return refusal(3, "missing end")
-  if reading.rotation.is_empty() { return refusal(3, "missing rotation") }
-  if end < start { return refusal(4, "end before start") }
+  first = header.start else return refusal(3, "missing start")
+  last = header.end else return refusal(3, "missing end")
+  if header.rotation.is_empty() { return refusal(3, "missing rotation") }
+  if last < first { return refusal(4, "end before start") }
 
-  dates = model.model_dates(
-    read_year(start) else panic("the start was checked"),
-    read_year(end) else panic("the end was checked"),
-  )
-  case = Case {
-    term: span_of(dates, (start, end)),
-    rotation: reading.rotation,
-    holidays: reading.holidays.map(range => span_of(dates, range)),
-    snow: reading.snow.map(range => span_of(dates, range)),
-    items: reading.items,
-    periods_lines: reading.periods_lines,
-  }
-
-  texts = lines.map(line => line.utf8() else panic("each line was checked"))
-  CommandResult { stdout: case.expected_output(dates, texts) }
+  case = Case { term: ModelRange { first, last }, rotation: header.rotation, lines }
+  CommandResult { stdout: case.expected_output() }
 }
