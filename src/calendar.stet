@@ -4,7 +4,7 @@ part proofs/calendar
 import time { Date }
 import ./ignored { deserves_warning, is_ignored }
 import ./placement { Position, Totals }
-import ./plan { IgnorableLine, FixedLesson, Lesson, Plan }
+import ./plan { FixedLesson, IgnorableLine, Lesson, Plan }
 import ./requests { count_fixed, count_ordinary }
 import ./schedule { Schedule, make_schedule, position_of }
 import ./timetable { Turn, list_turns }
@@ -32,12 +32,8 @@ pub fn report(plan: Plan) -> Text {
 
     match item {
       :lesson(lesson) => {
-        add_lesson_line(
-          edit output,
-          schedule.turns,
-          lesson,
-          schedule.ordinary_positions.get(ordinary_above),
-        )
+        placed = schedule.ordinary_positions.get(ordinary_above)
+        add_lesson_line(edit output, schedule.turns, lesson, placed)
         ordinary_above += 1
       }
       :fixed(FixedLesson { date, lesson }) => {
@@ -46,13 +42,7 @@ pub fn report(plan: Plan) -> Text {
         if placed is some(position) {
           proof behind_counts_ordinary(plan, schedule, i, position)
           add_moved_line(edit warnings, lesson, date, schedule.turns[position.turn_index].date)
-          add_behind_line(
-            edit warnings,
-            lesson,
-            schedule.ordinary_positions,
-            ordinary_above,
-            position,
-          )
+          add_behind_line(edit warnings, schedule, lesson, ordinary_above, position)
         }
 
         fixed_above += 1
@@ -84,14 +74,14 @@ fn add_moved_line(edit output: Text, lesson: Lesson, asked_for: Date, placed_on:
 // `lesson` is a fixed one that's at `position`, and is listed below `ordinary_above` ordinary ones.
 fn add_behind_line(
   edit output: Text,
+  schedule: Schedule,
   lesson: Lesson,
-  ordinary_positions: [Position],
   ordinary_above: Size,
   position: Position,
 ) {
-  proved require placement.is_in_order(ordinary_positions)
+  proved require placement.is_in_order(schedule.ordinary_positions)
 
-  behind = placement.count_behind(ordinary_positions, ordinary_above, position)
+  behind = placement.count_behind(schedule.ordinary_positions, ordinary_above, position)
   if behind > 0 { output.add("behind {behind} {lesson.title}\n") }
 }
 
