@@ -46,6 +46,7 @@ proof fn book_earliest(
     == before.reserved.with_item_at(turn_index, before.reserved[turn_index] + lessons[i].length)
   claim is_done_up_to(periods, lessons, after, step_of(lessons, i) + 1)
 
+  // A lesson is judged only against those placed before it, so the earlier ones stay right.
   prove every other in 0..lessons.size {
     if step_of(lessons, other) < step_of(lessons, i) {
       is_earliest(periods, lessons, after.positions, other)
